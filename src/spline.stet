@@ -1,0 +1,67 @@
+// A smooth curve through measured points. It's a monotone cubic (Fritsch and Butland's), because an
+// ordinary spline can swing past a measurement and invent readings that the bench never saw.
+
+pub data Point { x: F64, y: F64 }
+
+pub type Spline { points: List<Point>, slopes: List<F64> }
+
+// The points have to be in order of x, and their y may rise or fall, but not do both.
+pub fn Spline.through(take points: List<Point>) -> Spline {
+  require points.size >= 2
+  require every i in 1..points.size { points[i - 1].x < points[i].x }
+
+  slopes = List.filled_by(points.size, i => slope_at(points, i))
+  Spline { points, slopes }
+}
+
+// The part of an interval that floating point may lose, when x is meant to be exactly on an end.
+const rounding_slack = 1e-12
+
+// Returns none beyond the first or the last point, since nothing was measured there.
+pub fn Spline.at(self, x: F64) -> F64? {
+  after = @points.partition_point(point => point.x < x).clamp(1, @points.size - 1)
+  (left, right) = (@points[after - 1], @points[after])
+  width = right.x - left.x
+  t = (x - left.x) / width
+  if not (-rounding_slack <= t <= 1.0 + rounding_slack) { return none }
+
+  rise = right.y - left.y
+  bend = (1.0 - t) * (@slopes[after - 1] * width - rise) - t * (@slopes[after] * width - rise)
+  left.y + t * rise + t * (1.0 - t) * bend
+}
+
+// The straight line between two neighboring points.
+data Chord { width: F64, slope: F64 }
+
+fn chord_after(points: [Point], i: Int) -> Chord {
+  width = points[i + 1].x - points[i].x
+  Chord { width, slope: (points[i + 1].y - points[i].y) / width }
+}
+
+fn slope_at(points: [Point], i: Int) -> F64 {
+  last = points.size - 1
+  if last == 1 { return chord_after(points, 0).slope }
+  if i == 0 {
+    return end_slope(chord_after(points, 0), chord_after(points, 1))
+  }
+
+  if i == last {
+    return end_slope(chord_after(points, last - 1), chord_after(points, last - 2))
+  }
+
+  inner_slope(chord_after(points, i - 1), chord_after(points, i))
+}
+
+// A weighted harmonic mean, which is never steep enough to overshoot on either side.
+fn inner_slope(before: Chord, after: Chord) -> F64 {
+  if before.slope * after.slope <= 0.0 { return 0.0 }
+  weight_before = before.width + 2.0 * after.width
+  weight_after = 2.0 * before.width + after.width
+  (weight_before + weight_after) / (weight_before / before.slope + weight_after / after.slope)
+}
+
+// The slope of a parabola through the three points at one end, unless that would turn back.
+fn end_slope(outer: Chord, inner: Chord) -> F64 {
+  slope = outer.slope + (outer.slope - inner.slope) * outer.width / (outer.width + inner.width)
+  if slope * outer.slope > 0.0 { slope } else { 0.0 }
+}
