@@ -1,0 +1,150 @@
+// A sensor's bench measurements, and the smooth law that they give from its signal to a value.
+import csv
+import ./spline { Point, Spline }
+
+pub type Quantity = resistance | voltage | current
+
+// What the bench measured of the sensor. A case's name is the heading of the file's second column.
+pub table Signal | quantity: Quantity {
+  ohms           | :resistance
+  ntc_ohms       | :resistance
+  volts          | :voltage
+  milliamps      | :current
+}
+
+// A name or a unit, which has to fit on one line of a report.
+pub type Label = Text where is_label(it), "must be one line of text"
+
+fn is_label(text: Str) -> Bool {
+  not text.is_blank() and not text.chars.any(char => char.is_unsafe_to_print())
+}
+
+pub type Bench { pub readonly unit: Label, pub readonly signal: Signal, axes: Axes, spline: Spline }
+
+pub type Problem =
+  | bad_header
+  | bad_thermistor_unit
+  | bad_row(line: Int)
+  | impossible_row(line: Int)
+  | too_few_values
+  | out_of_order(line: Int, other_line: Int)
+
+pub fn Problem.message(self) -> Text {
+  match self {
+    :bad_header => "the first row must name a unit, and then ohms, ntc_ohms, volts or milliamps"
+    :bad_thermistor_unit => "with ntc_ohms, the unit must be degC, degF or K"
+    :bad_row(line) => "line {line}: expected two numbers"
+    :impossible_row(line) => "line {line}: that resistance or temperature is impossible"
+    :too_few_values => "measurements at two or more different values are needed"
+    :out_of_order(line, other_line) =>
+      "lines {line} and {other_line}: the signal must keep rising, or keep falling, with the value"
+  }
+}
+
+// The axes that the spline is drawn on. A thermistor is nearly straight as 1/T against ln R, so a
+// few measurements pin it down there, where on plain axes they'd leave it degrees off.
+type Axes = plain | thermistor(absolute_zero: F64)
+
+fn axes_for(signal: Signal, unit: Str) -> Axes {
+  if signal is not :ntc_ohms { return :plain }
+  match unit {
+    "degC" => :thermistor(-273.15)
+    "degF" => :thermistor(-459.67)
+    "K" => :thermistor(0.0)
+    else => fail Problem.bad_thermistor_unit
+  }
+}
+
+fn Axes.x_of(self, signal: F64) -> F64 {
+  match self {
+    :plain => signal
+    :thermistor(_) => signal.ln()
+  }
+}
+
+fn Axes.y_of(self, value: F64) -> F64 {
+  match self {
+    :plain => value
+    :thermistor(zero) => 1.0 / (value - zero)
+  }
+}
+
+fn Axes.value_of(self, y: F64) -> F64 {
+  match self {
+    :plain => y
+    :thermistor(zero) => 1.0 / y + zero
+  }
+}
+
+// Returns the temperature or pressure that gives this signal, or none if it's beyond the bench's.
+pub fn Bench.value_at(self, signal: F64) -> F64? {
+  @axes.value_of(try @spline.at(@axes.x_of(signal)))
+}
+
+// One row of the file. x is its signal, on the spline's axis.
+data Measurement { line: Int, value: F64, x: F64 }
+
+pub fn parse(text: Str) -> Bench {
+  var reader = csv.reader(text, ',')
+  if not reader.next() { fail Problem.bad_header }
+  [first, second] = reader.row else fail Problem.bad_header
+  unit = Label.of(first.trim()) else fail Problem.bad_header
+  signal = Signal.from_name(second.trim()) else fail Problem.bad_header
+  axes = axes_for(signal, unit)
+
+  var measurements = List<Measurement>()
+  while reader.next() {
+    measurements.push(parse_row(reader.row, reader.line, signal, axes))
+  }
+
+  Bench { unit, signal, axes, spline: Spline.through(points_of(measurements, axes)) }
+}
+
+fn parse_row(cells: [Text], line: Int, signal: Signal, axes: Axes) -> Measurement {
+  [first, second] = cells else fail Problem.bad_row(line)
+  value = parse_number(first) else fail Problem.bad_row(line)
+  measured = parse_number(second) else fail Problem.bad_row(line)
+
+  if signal.quantity is :resistance and measured < 0.0 { fail Problem.impossible_row(line) }
+  if axes is :thermistor(zero) and (measured == 0.0 or value <= zero) {
+    fail Problem.impossible_row(line)
+  }
+
+  Measurement { line, value, x: axes.x_of(measured) }
+}
+
+fn parse_number(cell: Str) -> F64? {
+  number = try cell.trim().to_float()
+  if number.is_finite() { number } else { none }
+}
+
+// Returns a point for each value that was measured, in order of x. Repeats are averaged.
+fn points_of(take measurements: List<Measurement>, axes: Axes) -> List<Point> {
+  if measurements.all(each => each.value == measurements[0].value) { fail Problem.too_few_values }
+  measurements.sort_by(each => each.x)
+  check_order(measurements)
+
+  measurements
+    .chunks_by(each => each.value)
+    .map(repeats => { Point { x: mean_x(repeats), y: axes.y_of(repeats[0].value) } })
+}
+
+// A signal has to stand for just one value. This comes before repeats are averaged, so that an
+// average can't hide a slip of the pen.
+fn check_order(by_x: [Measurement]) {
+  rises = by_x[0].value < by_x[by_x.size - 1].value
+  for i in 1..by_x.size {
+    (before, after) = (by_x[i - 1], by_x[i])
+    if before.value == after.value { continue }
+    if before.x == after.x or (before.value < after.value) != rises {
+      fail Problem.out_of_order(min(before.line, after.line), max(before.line, after.line))
+    }
+  }
+}
+
+fn mean_x(by_x: [Measurement]) -> F64 {
+  mean = by_x.sum(each => each.x / F64(by_x.size))
+
+  // Rounding mustn't carry the mean out of its group, and onto the next one's.
+  mean.clamp(by_x[0].x, by_x[by_x.size - 1].x)
+}

@@ -1,0 +1,59 @@
+fn Bench.gives(self, signal: F64, value: F64) -> Bool {
+  @value_at(signal) is some(found) and (found - value).abs() < 1e-6
+}
+
+test "rows may come in any order, with spaces, blank lines and CR LF" {
+  bench = parse("\u{feff}bar, volts\r\n10, 4.5\r\n\r\n0, 0.5\r\n5, 2.5\r\n")
+  expect bench.unit == "bar" and bench.signal == :volts
+  expect bench.gives(0.5, 0.0) and bench.gives(1.5, 2.5) and bench.gives(4.5, 10.0)
+  expect bench.value_at(each(0.499, 4.501)) is none
+}
+
+test "repeats of a value are averaged" {
+  bench = parse("bar,ohms\n0,9\n10,180\n0,11\n")
+  expect bench.gives(10.0, 0.0) and bench.gives(95.0, 5.0)
+  expect bench.value_at(9.5) is none
+}
+
+test "two measurements pin down an ideal thermistor, in any unit" {
+  (unit, scale, zero) = each(("K", 1.0, 0.0), ("degC", 1.0, -273.15), ("degF", 1.8, -459.67))
+  var text = "{unit},ntc_ohms\n"
+  for kelvin in [250.0, 420.0] {
+    text += "{kelvin * scale + zero},{thermistor_ohms(kelvin)}\n"
+  }
+
+  bench = parse(text)
+  for kelvin in [250.0, 300.0, 363.0, 420.0] {
+    expect bench.gives(thermistor_ohms(kelvin), kelvin * scale + zero)
+  }
+
+  expect bench.value_at(each(0.0, -1.0)) is none
+}
+
+fn thermistor_ohms(kelvin: F64) -> F64 { 2500.0 * (3500.0 * (1.0 / kelvin - 1.0 / 293.15)).exp() }
+
+test "a bad header is refused" {
+  expect parse(
+    each("", "bar", "0,0.5\n1,1", "bar,amps", ",volts", "bar,volts,note")
+  ) fails Problem.bad_header
+  expect parse("bar,ntc_ohms") fails Problem.bad_thermistor_unit
+}
+
+test "a bad row is named by its line" {
+  row = each("1", "1,2,3", "1,x", "nan,1", "1,inf", "1,1e999")
+  expect parse("bar,volts\n0,0\n\n{row}\n") fails Problem.bad_row(4)
+}
+
+test "measurements that can't be real are refused" {
+  expect parse("bar,ohms\n0,-1") fails Problem.impossible_row(2)
+  expect parse("degC,ntc_ohms\n{each("20,0", "-273.15,5")}") fails Problem.impossible_row(2)
+  expect parse("bar,volts\n{each("", "1,1", "1,1\n1,2")}") fails Problem.too_few_values
+}
+
+test "a signal that stalls or turns back is refused" {
+  expect parse("bar,volts\n0,1\n1,2\n2,2\n") fails Problem.out_of_order(3, 4)
+  expect parse("bar,volts\n0,1\n1,3\n2,2\n3,4\n") fails Problem.out_of_order(3, 4)
+
+  // The average of these repeats would be in order.
+  expect parse("bar,volts\n0,1\n1,1.1\n1,3.1\n2,3\n3,4\n") fails Problem.out_of_order(4, 5)
+}
