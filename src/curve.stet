@@ -1,0 +1,83 @@
+// One channel's curve: the true value at each raw count, from its sensor, circuit and converter.
+import ./bench { Bench }
+import ./circuit { Circuit, Positive }
+import ./logger { Count, max_value }
+
+// An amount in a channel's unit. Errors are worked out in its millionths, so that they're exact.
+pub type Amount = Decimal(6)
+
+const one = 1_000_000
+const max_millionths = max_value * one
+
+pub type Millionths = Int where -max_millionths <= it <= max_millionths
+
+// The places that the logger keeps. Two of an Amount's are left over, to show errors within a step.
+pub type Decimals = Int where 0 <= it <= 4
+
+// The millionths in one step of a logger's value.
+pub type Step = Int where 1 <= it <= one
+
+pub table step_of(decimals: Decimals) -> Step {
+  0 => 1_000_000
+  1 => 100_000
+  2 => 10_000
+  3 => 1_000
+  4 => 100
+}
+
+pub type Bits = Int where 2 <= it <= 16
+
+// A logger's analog-to-digital converter.
+pub data Converter { bits: Bits, reference_volts: Positive }
+
+pub fn Converter.top_count(self) -> Count { Count((1 << @bits) - 1) }
+
+fn Converter.volts_at(self, count: Int) -> F64 { F64(count) * @reference_volts / F64(1 << @bits) }
+
+// truths[i] is the true value at count first + i. Those counts are the calibrated range.
+pub data Curve {
+  first: Count,
+  truths: List<Millionths>,
+  step: Step,
+  is_clipped: Bool = false,  // The bench's range reaches an end of the converter's.
+} where truths.size >= 2 and Int(first) + truths.size <= 65_536
+
+pub fn Curve.last(self) -> Count { Count(Int(@first) + @truths.size - 1) }
+
+pub table Problem | message: Str {
+  wrong_circuit   | "its circuit can't take the kind of signal that its sensor gives"
+  too_few_counts  | "its bench range covers fewer than two of the logger's counts"
+  value_too_large | "its values don't fit in 16 bits, so it needs fewer decimals or a larger unit"
+}
+
+pub fn combine(sensor: Bench, wiring: Circuit, converter: Converter, decimals: Decimals) -> Curve {
+  // The converter's end counts are never in range, since a broken or shorted wire gives them too.
+  claim if succeeds { 0 < result.first and result.last() < converter.top_count() }
+  claim if succeeds { result.step == step_of(decimals) }
+
+  if wiring.input() != sensor.signal.quantity { fail Problem.wrong_circuit }
+
+  top = Int(converter.top_count())
+  var first = 1
+  while first < top and value_at(sensor, wiring, converter.volts_at(first)) is none { first += 1 }
+
+  step = step_of(decimals)
+  var truths = List<Millionths>()
+  for count in first..top {
+    value = value_at(sensor, wiring, converter.volts_at(count)) else break
+    truths.push(to_millionths(value, step) else fail Problem.value_too_large)
+  }
+
+  if truths.size < 2 { fail Problem.too_few_counts }
+  is_clipped = [0, top].any(end => value_at(sensor, wiring, converter.volts_at(end)) is not none)
+  Curve { first: Count(first), truths, step, is_clipped }
+}
+
+fn value_at(sensor: Bench, wiring: Circuit, volts: F64) -> F64? {
+  sensor.value_at(try wiring.signal_at(volts))
+}
+
+// Returns none if the logger couldn't hold the value.
+fn to_millionths(value: F64, step: Step) -> Millionths? {
+  Millionths(try (value * F64(one)).round().to_int(-max_value * step, max_value * step))
+}

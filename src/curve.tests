@@ -1,0 +1,56 @@
+import ./bench
+import ./circuit { Bias }
+
+// One count is a millivolt.
+const millivolts = Converter { bits: 12, reference_volts: 4.096 }
+
+fn direct(measurements: Str, decimals: Decimals = 2) -> Curve {
+  combine(bench.parse("bar,volts\n{measurements}"), :direct, millivolts, decimals)
+}
+
+test "the range is just the counts that the bench covers" {
+  curve = direct("0,0.5005\n10,3.5005")
+  expect (curve.first, curve.last(), curve.is_clipped) == (501, 3500, false)
+  expect curve.truths[0] == 1_667 and curve.truths[2999] == 9_998_333
+}
+
+test "a count that's exactly on an end of the bench range is in range" {
+  low = each(1..40)
+  curve = direct("0,0.{low.zero_pad(3)}\n10,0.{low + 700}")
+  expect (Int(curve.first), Int(curve.last())) == (low, low + 700)
+}
+
+test "the converter's end counts are left out" {
+  low = direct("0,0\n10,1")
+  expect (low.first, low.last(), low.is_clipped) == (1, 1000, true)
+
+  high = direct("0,1\n10,5")
+  expect (high.first, high.last(), high.is_clipped) == (1000, 4094, true)
+}
+
+test "a thermistor under a pull-up reads its bench value where it equals the resistor" {
+  sensor = bench.parse("degC,ntc_ohms\n0,9000\n50,1000\n100,200")
+  wiring = Circuit.pull_up(Bias { ohms: 1000.0, supply_volts: 4.096 })
+  curve = combine(sensor, wiring, millivolts, 1)
+  expect (curve.first, curve.last()) == (683, 3686)  // 4096 / 6 and 4096 * 0.9, rounded inward
+  expect curve.truths[2048 - 683] == 50_000_000
+  expect curve.truths.reversed().is_sorted()
+}
+
+test "the largest value that fits is taken, and the next is refused" {
+  sign = each("", "-")
+  expect direct("0,1\n{sign}327.67,2") succeeds
+  expect direct("0,1\n{sign}327.68,2") fails Problem.value_too_large
+  expect direct("0,1\n{sign}327.68,2", decimals: 1) succeeds
+  expect direct("-1.7e308,1\n1.7e308,2") fails Problem.value_too_large
+}
+
+test "a channel that can't be read is refused" {
+  expect direct(each("0,5\n1,6", "0,1.0005\n1,1.0015")) fails Problem.too_few_counts
+  expect combine(
+    bench.parse("bar,ohms\n0,1\n1,2"),
+    :direct,
+    millivolts,
+    0,
+  ) fails Problem.wrong_circuit
+}
