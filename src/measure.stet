@@ -1,0 +1,62 @@
+// Measures a table against its curve. Every error that's reported comes from here, and not from the
+// search that proposed the table.
+import ./curve { Curve }
+import ./logger { Count, Table }
+
+// The largest error in millionths, and the first count that has it.
+pub data Worst { error: Size, count: Count }
+
+// A table that gives a reading at just the counts in its curve's range, with its worst error.
+pub type Calibration {
+  pub readonly curve: Curve,
+  pub readonly table: Table,
+  pub readonly worst: Worst,
+}
+  claim spans(@table, @curve)
+  claim is_worst(@worst, @table, @curve)
+
+pub fn spans(table: Table, curve: Curve) -> Bool {
+  table.fault_below() == curve.first and table.fault_above() == curve.last()
+}
+
+spec fn is_worst(worst: Worst, table: Table, curve: Curve) -> Bool {
+  curve.first <= worst.count <= curve.last()
+    and error_at(table, curve, worst.count) == worst.error
+    and every count: Count {
+      if curve.first <= count <= curve.last() { error_at(table, curve, count) <= worst.error }
+    }
+}
+
+spec fn error_at(table: Table, curve: Curve, count: Count) -> Int {
+  shown = table.reading(count) else return 0
+  truth = curve.truths.get(Int(count) - curve.first) else return 0
+  (shown * curve.step - truth).abs()
+}
+
+pub fn Calibration.new(take curve: Curve, take table: Table) -> Calibration {
+  require spans(table, curve)
+  claim result.curve == old curve and result.table == old table
+
+  worst = worst_error(table, curve)
+  Calibration { curve, table, worst }
+}
+
+fn worst_error(table: Table, curve: Curve) -> Worst {
+  proved require spans(table, curve)
+  claim is_worst(result, table, curve)
+
+  var worst = Worst { error: 0, count: curve.first }
+  for offset, truth in curve.truths {
+    count = Count(Int(curve.first) + offset)
+    shown = table.reading(count) else panic("the table spans the curve")
+    error = (shown * curve.step - truth).abs()
+    if error > worst.error { worst = Worst { error, count } }
+  }
+
+  worst
+}
+
+pub proof fn faults_are_just_the_uncalibrated_counts(calibration: Calibration, count: Count) {
+  claim (calibration.table.reading(count) is none)
+    == not (calibration.curve.first <= count <= calibration.curve.last())
+}
