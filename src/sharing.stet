@@ -1,0 +1,150 @@
+// Shares a logger's entries among a car's channels.
+import ./curve { Amount, Curve }
+import ./logger { Entry, Table }
+import ./measure { Calibration }
+import ./placing
+
+// The largest error that a channel may have.
+pub type Accuracy = Amount where it > 0, "must be more than 0"
+
+pub data Demand { curve: Curve, accuracy: Accuracy }
+
+// What one channel was given.
+pub data Share {
+  accuracy: Accuracy,
+  calibration: Calibration,
+  needs: Size?,  // The fewest entries found that meet the accuracy, or none if no table does.
+}
+
+pub fn Share.entries(self) -> Size { @calibration.table.size() }
+pub fn Share.misses(self) -> Bool { @calibration.worst.error > @accuracy.units }
+
+pub fn entries_used(shares: [Share]) -> Int { shares.sum(share => share.entries()) }
+
+// Returns a share for each demand, in the same order.
+pub fn share_out(demands: [Demand], budget: Int) -> List<Share> {
+  require budget >= 2 * demands.size
+  claim entries_used(result) <= budget
+  claim result.size == demands.size
+  claim every i, share in result { answers(share, demands[i]) }
+  claim if total_needs(result) <= budget { all_met_that_can_be(result) }
+
+  var shares = demands.map(demand => least_share(demand))
+  spec least = shares
+  proof sum_same(least, share => share.entries(), share => share.needs else 2)
+
+  cut_back(edit shares, budget)
+  spend_the_rest(edit shares, budget)
+  prove total_needs(shares) == total_needs(least)
+  shares
+}
+
+spec fn answers(share: Share, demand: Demand) -> Bool {
+  share.calibration.curve == demand.curve and share.accuracy == demand.accuracy
+}
+
+// A channel whose accuracy is out of reach still takes the two entries that any table has.
+spec fn total_needs(shares: [Share]) -> Int { shares.sum(share => share.needs else 2) }
+
+spec fn all_met_that_can_be(shares: [Share]) -> Bool {
+  every share in shares { share.needs is none or not share.misses() }
+}
+
+// Whether these are the same channels, whatever has become of their tables.
+spec fn same_channels(after: [Share], before: [Share]) -> Bool {
+  after.size == before.size and every i in 0..after.size {
+    after[i].calibration.curve == before[i].calibration.curve
+      and after[i].accuracy == before[i].accuracy
+      and after[i].needs == before[i].needs
+  }
+}
+
+// The smallest table found that meets the demand, whatever the budget.
+fn least_share(demand: Demand) -> Share {
+  claim answers(result, demand)
+  claim result.entries() == (result.needs else 2)
+  claim result.needs is none or not result.misses()
+
+  accuracy = demand.accuracy
+  fallback = blank(demand.curve)
+  tolerance = Size(min(accuracy.units, fallback.worst.error))
+  match attempt(demand.curve, tolerance, max_entries: demand.curve.truths.size) {
+    some(calibration) => Share { accuracy, needs: calibration.table.size(), calibration }
+    none => Share { accuracy, needs: none, calibration: fallback }
+  }
+}
+
+// Takes back the largest tables until the rest fit, which leaves as many as possible that meet
+// their accuracy. Between equals, the channel that's listed later gives way.
+fn cut_back(edit shares: List<Share>, budget: Int) {
+  claim entries_used(shares) <= budget
+  claim same_channels(shares, old shares)
+  claim if entries_used(old shares) <= budget { shares == old shares }
+
+  while entries_used(shares) > budget {
+    largest = shares.map(share => share.entries()).max() else 0
+    at = shares.find_last_where(share => share.entries() == largest and largest > 2)
+      else panic("the budget has two entries for each channel")
+    shares[at].calibration = blank(shares[at].calibration.curve)
+  }
+}
+
+// A channel is first asked to lose a 16th of its error. Each time that it can't, it's asked for
+// half as much, until a 1,024th is too much.
+const first_divisor = 16
+const last_divisor = 1024
+
+// Keeps improving whichever channel is worst for its accuracy, until none can be improved with the
+// entries that are left.
+fn spend_the_rest(edit shares: List<Share>, budget: Int) {
+  require entries_used(shares) <= budget
+  claim entries_used(shares) <= budget
+  claim same_channels(shares, old shares)
+  claim every i, share in shares {
+    share.calibration.worst.error <= (old shares)[i].calibration.worst.error
+  }
+
+  var divisors = List.filled(shares.size, first_divisor)
+  while neediest(shares, divisors) is some(at) {
+    error = shares[at].calibration.worst.error
+    tolerance = Size(error - error.ceil_div(divisors[at]))
+    max_entries = budget - entries_used(shares) + shares[at].entries()
+    match attempt(shares[at].calibration.curve, tolerance, max_entries) {
+      some(better) => shares[at].calibration = better
+      none => divisors[at] *= 2
+    }
+  }
+}
+
+// Of the channels that may still improve, returns the one with the most error for its accuracy.
+fn neediest(shares: [Share], divisors: [Int]) -> Int? {
+  var found: Int? = none, highest = 0.0
+  for at, share in shares {
+    ratio = F64(share.calibration.worst.error) / F64(share.accuracy.units)
+    if divisors[at] <= last_divisor and ratio > highest { (found, highest) = (at, ratio) }
+  }
+
+  found
+}
+
+// Asks the search for a table, and measures it rather than trusting it.
+fn attempt(curve: Curve, tolerance: Size, max_entries: Int) -> Calibration? {
+  claim if result is some(found) {
+    found.curve == curve and found.worst.error <= tolerance and found.table.size() <= max_entries
+  }
+
+  calibration = Calibration(curve, try placing.place(curve, tolerance, max_entries))
+  if calibration.worst.error > tolerance or calibration.table.size() > max_entries {
+    panic("the search keeps to its tolerance and its entries")
+  }
+
+  calibration
+}
+
+// Two entries that read 0 everywhere, as a start for spend_the_rest to improve on.
+fn blank(curve: Curve) -> Calibration {
+  claim result.curve == curve and result.table.size() == 2
+
+  ends = [Entry { count: curve.first, value: 0 }, Entry { count: curve.last(), value: 0 }]
+  Calibration(curve, Table.of(ends[..]) else panic("a flat line can't overflow"))
+}

@@ -1,0 +1,84 @@
+import ./samples { Shape, curve_of }
+
+fn demand(shape: Shape, accuracy: Accuracy) -> Demand {
+  Demand { curve: shape.curve(200), accuracy }
+}
+
+fn needs_of(demand: Demand) -> Int { least_share(demand).needs else panic("it's within reach") }
+
+test "a tighter accuracy gets more entries, and a straight sensor gets two" {
+  demands = [demand(:bowl, 2.0), demand(:straight, 1.0), demand(:bowl, 0.5)]
+  [loose, straight, tight] = share_out(demands, 18) else panic("there are three channels")
+  expect straight.entries() == 2
+  expect loose.entries() + tight.entries() == 16
+
+  // Error falls with the square of the lines, so a quarter of it takes twice as many.
+  expect (tight.entries() - 1 - 2 * (loose.entries() - 1)).abs() <= 2
+}
+
+test "exactly enough entries meet every accuracy, and one fewer costs just the largest table" {
+  demands = [demand(:bowl, 0.5), demand(:thermistor, 0.5), demand(:dome, 0.5)]
+  enough = demands.sum(each => needs_of(each))
+  expect share_out(demands, enough).map(share => share.misses()) == [false, false, false]
+
+  short = share_out(demands, enough - 1)
+  expect short.map(share => share.misses()) == [false, true, false]
+  expect short[1].needs == short[1].entries() + 1
+}
+
+test "between equal channels, the later one goes short" {
+  twin = demand(:bowl, 0.5)
+  shares = share_out([twin, twin], 2 * needs_of(twin) - 1)
+  expect shares.map(share => share.misses()) == [false, true]
+}
+
+test "an accuracy that's out of reach takes nothing that the others need" {
+  shares = share_out([demand(:thermistor, 0.001), demand(:bowl, 0.5)], 20)
+  expect shares[0].needs is none and shares[0].misses() and not shares[1].misses()
+  expect entries_used(shares) == 20
+}
+
+test "a channel with only two entries still gets close to the best line" {
+  share = share_out([demand(:bowl, 0.1)], 2)[0]
+  expect share.calibration.worst.error < 7_000_000  // The best is 6.25, and the chord 12.5.
+}
+
+test "an error that equals the accuracy meets it" {
+  curve = curve_of(3, _ => 0.04)
+  expect not share_out([Demand { curve, accuracy: 0.04 }], 2)[0].misses()
+  expect share_out([Demand { curve, accuracy: 0.039_999 }], 2)[0].misses()
+}
+
+test "a huge budget or accuracy, a perfect table and no channels are all fine" {
+  loose = demand(:dome, Accuracy(Amount.units(Int.max_value())))
+  perfect = Demand { curve: curve_of(11, x => x), accuracy: 0.000_001 }
+  shares = share_out([loose, perfect], Int.max_value())
+  expect shares[0].calibration.worst.error <= 50_100
+  expect shares[1].entries() == 2 and shares[1].calibration.worst.error == 0
+  expect share_out([], 0).is_empty()
+}
+
+type Wish = (Shape, Hundredths)
+type Hundredths = Int where 1 <= it <= 300
+type Wishes = List<Wish> where it.size <= 5
+
+test "no other choice of channels would meet more accuracies" (wishes: Wishes, spare: u8) {
+  demands = wishes.map(((shape, hundredths)) => {
+    Demand { curve: shape.curve(40), accuracy: Accuracy(Amount.units(hundredths * 10_000)) }
+  })
+
+  budget = 2 * demands.size + Int(spare) % 32
+  shares = share_out(demands, budget)
+  expect entries_used(shares) <= budget
+
+  for choice in 0..1 << shares.size {
+    var cost = 0, met = 0
+    for i, share in shares {
+      needs = if (choice >> i) & 1 == 1 { share.needs } else { none }
+      cost += needs else 2
+      if needs is not none { met += 1 }
+    }
+
+    if cost <= budget { expect shares.count(share => not share.misses()) >= met }
+  }
+}
