@@ -19,19 +19,24 @@ pub data Share {
 pub fn Share.entries(self) -> Size { @calibration.table.size() }
 pub fn Share.misses(self) -> Bool { @calibration.worst.error > @accuracy.units }
 
-pub fn entries_used(shares: [Share]) -> Int { shares.sum(share => share.entries()) }
+fn entries_used(shares: [Share]) -> Int { shares.sum(share => share.entries()) }
+
+// The same for claims, where it can't overflow.
+pub spec fn total_entries(shares: [Share]) -> Int {
+  shares.sum(share => share.calibration.table.entries.size)
+}
 
 // Returns a share for each demand, in the same order.
 pub fn share_out(demands: [Demand], budget: Int) -> List<Share> {
   require budget >= 2 * demands.size
-  claim entries_used(result) <= budget
+  claim total_entries(result) <= budget
   claim result.size == demands.size
   claim every i, share in result { answers(share, demands[i]) }
   claim if total_needs(result) <= budget { all_met_that_can_be(result) }
 
   var shares = demands.map(demand => least_share(demand))
   spec least = shares
-  proof sum_same(least, share => share.entries(), share => share.needs else 2)
+  proof sum_same(least, share => share.calibration.table.entries.size, share => share.needs else 2)
 
   cut_back(edit shares, budget)
   spend_the_rest(edit shares, budget)
@@ -77,9 +82,9 @@ fn least_share(demand: Demand) -> Share {
 // Takes back the largest tables until the rest fit, which leaves as many as possible that meet
 // their accuracy. Between equals, the channel that's listed later gives way.
 fn cut_back(edit shares: List<Share>, budget: Int) {
-  claim entries_used(shares) <= budget
+  claim total_entries(shares) <= budget
   claim same_channels(shares, old shares)
-  claim if entries_used(old shares) <= budget { shares == old shares }
+  claim if total_entries(old shares) <= budget { shares == old shares }
 
   while entries_used(shares) > budget {
     largest = shares.map(share => share.entries()).max() else 0
@@ -98,7 +103,7 @@ const last_divisor = 1024
 // entries that are left.
 fn spend_the_rest(edit shares: List<Share>, budget: Int) {
   require entries_used(shares) <= budget
-  claim entries_used(shares) <= budget
+  claim total_entries(shares) <= budget
   claim same_channels(shares, old shares)
   claim every i, share in shares {
     share.calibration.worst.error <= (old shares)[i].calibration.worst.error

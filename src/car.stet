@@ -1,0 +1,103 @@
+// A car's description, and the plan of tables that's made from it.
+import json { Json }
+import ./bench { Bench, Label }
+import ./circuit { Circuit, Positive }
+import ./curve { Bits, Converter, Decimals }
+import ./sharing { Accuracy, Demand, Share }
+
+pub data Logger { adc_bits: Bits, reference_volts: Positive, table_entries: Int }
+
+pub data Channel {
+  name: Label,
+  sensor: Label,
+  circuit: Circuit,
+  decimals: Decimals,
+  accuracy: Accuracy,
+}
+
+pub data Car { logger: Logger, channels: List<Channel> }
+
+Car is Json
+
+pub type Problem =
+  | no_channels
+  | repeated_name(Label)
+  | too_few_entries(least: Int)
+  | in_channel(name: Label, problem: curve.Problem)
+
+pub fn Problem.message(self) -> Text {
+  match self {
+    :no_channels => "it has no channels"
+    :repeated_name(name) => "two channels are named {name}"
+    :too_few_entries(least) =>
+      "table_entries must be at least {least}, which is two for each channel"
+    :in_channel(name, problem) => "channel {name}: {problem.message}"
+  }
+}
+
+// A misspelled field is refused, since its default would quietly give the wrong curve.
+pub fn parse(text: Str) -> Car {
+  car = json.decode_strict<Car>(text, accepts_non_finite: false)
+  if car.channels.is_empty() { fail Problem.no_channels }
+
+  var names = Set<Text>()
+  for channel in car.channels {
+    if names.has(channel.name) { fail Problem.repeated_name(channel.name) }
+    names.add(channel.name)
+  }
+
+  car
+}
+
+pub data PlannedChannel { channel: Channel, unit: Label, share: Share }
+
+pub type Plan { pub readonly logger: Logger, pub readonly channels: List<PlannedChannel> }
+  claim sharing.total_entries(@channels.map(each => each.share)) <= @logger.table_entries
+  claim every each in @channels {
+    each.share.accuracy == each.channel.accuracy
+      and each.share.calibration.curve.step == curve.step_of(each.channel.decimals)
+  }
+
+// sensors[i] has the measurements for the car's channel i.
+pub fn Car.plan(self, sensors: [Bench]) -> Plan {
+  require sensors.size == @channels.size
+  claim if succeeds {
+    result.logger.table_entries == @logger.table_entries
+      and result.channels.size == @channels.size
+      and every i, each in result.channels { identical(each.channel, @channels[i]) }
+  }
+
+  least = 2 * @channels.size
+  if @logger.table_entries < least { fail Problem.too_few_entries(least) }
+
+  var demands = List<Demand>()
+  for i, channel in @channels { demands.push(channel.demand(sensors[i], @logger)) }
+
+  shares = sharing.share_out(demands, @logger.table_entries)
+  channels = List.filled_by(shares.size, i => {
+    PlannedChannel { channel: @channels[i], unit: sensors[i].unit, share: shares[i] }
+  })
+
+  prove channels.map(each => each.share) == shares
+  Plan { logger: @logger, channels }
+}
+
+fn Channel.demand(self, sensor: Bench, logger: Logger) -> Demand {
+  converter = Converter { bits: logger.adc_bits, reference_volts: logger.reference_volts }
+  combined = curve.combine(sensor, @circuit, converter, @decimals) catch problem {
+    fail Problem.in_channel(@name, problem)
+  }
+
+  Demand { curve: combined, accuracy: @accuracy }
+}
+
+pub fn Plan.entries_used(self) -> Int { @channels.sum(each => each.share.entries()) }
+
+// The channels that miss their accuracy.
+pub fn Plan.misses(self) -> List<PlannedChannel> {
+  claim identical(result, @channels.filter(each => {
+    each.share.calibration.worst.error > each.channel.accuracy.units
+  }))
+
+  @channels.filter(each => each.share.misses())
+}
