@@ -1,0 +1,63 @@
+import ./bench
+
+// A count is a volt, so the curves can be worked out by hand.
+const description = `
+  {
+    "logger": {"adc_bits": 4, "reference_volts": 16, "table_entries": 6},
+    "channels": [
+      {"name": "oil, main", "sensor": "straight", "circuit": {"type": "direct"},
+        "decimals": 1, "accuracy": 0.05},
+      {"name": "air", "sensor": "bent", "circuit": {"type": "direct"},
+        "decimals": 0, "accuracy": 0.5},
+      {"name": "fuel", "sensor": "thirds", "circuit": {"type": "direct"},
+        "decimals": 0, "accuracy": 0.1}
+    ]
+  }
+  `
+
+fn sample_plan() -> Plan {
+  car.parse(description).plan([
+    bench.parse("bar,volts\n-1.5,0\n1.5,3"),
+    bench.parse("degC,volts\n20,4\n4,5\n0,6"),
+    bench.parse("bar,volts\n0,2\n1,5"),
+  ])
+}
+
+test "the tables" {
+  expect tables(sample_plan()) == """
+    channel,unit,decimals,count,value
+    "oil, main",bar,1,1,-5
+    "oil, main",bar,1,3,15
+    air,degC,0,4,17
+    air,degC,0,6,-3
+    fuel,bar,0,2,0
+    fuel,bar,0,5,1
+
+    """
+}
+
+test "the fault thresholds" {
+  expect faults(sample_plan()) == """
+    channel,fault_below,fault_above
+    "oil, main",1,3
+    air,4,6
+    fuel,2,5
+
+    """
+}
+
+test "the error sheet names each miss with its cause, and each range that was cut" {
+  expect error_sheet("blue", sample_plan()) == """
+    blue: 1 of 3 channels within accuracy, 6 of 6 entries used
+      MISS air: off by up to 3.000000 degC, where 0.5 is allowed; needs 3 entries, and has 2
+      MISS fuel: off by up to 0.666667 bar, where 0.1 is allowed; no table can meet that with decimals set to 0
+
+    channel    sensor    range        unit  counts  entries  accuracy  worst error  at count  result
+    oil, main  straight  -0.5 to 1.5  bar   1 to 3        2      0.05     0.000000         1  ok
+    air        bent      0 to 20      degC  4 to 6        2       0.5     3.000000         4  MISS
+    fuel       thirds    0 to 1       bar   2 to 5        2       0.1     0.666667         4  MISS
+
+    Note: oil, main was measured to an end of the logger's input or beyond, so its range is cut to -0.5 to 1.5 bar.
+
+    """
+}
