@@ -1,0 +1,133 @@
+// These tests run the real main on a simulated machine.
+import sim
+import server/scenarios {
+  CommandResult, check_concurrent, read_file, remove_file, run_command, write_file,
+}
+
+// A count is a volt.
+const blue = `
+  {
+    "logger": {"adc_bits": 4, "reference_volts": 16, "table_entries": 3},
+    "channels": [
+      {"name": "oil", "sensor": "p", "circuit": {"type": "direct"}, "decimals": 0, "accuracy": 0.5}
+    ]
+  }
+  `
+
+// Two teams that have the same car, with different measurements.
+fn with_teams(scene: fn()) {
+  files = [
+    ("team/cars/blue.json", blue),
+    ("team/sensors/p.csv", "bar,volts\n0,4\n4,5\n20,6\n"),
+    ("other/cars/blue.json", blue),
+    ("other/sensors/p.csv", "bar,volts\n0,1\n8,9\n"),
+  ]
+  scenarios.run(main, autostart: false, files: files.map(x => (x.0, x.1.bytes)), scene)
+}
+
+fn blue_files(out: Str) -> List<Text?> {
+  ["tables.csv", "faults.csv", "errors.txt"][..].map(kind => read_file("{out}/blue.{kind}"))
+}
+
+const blue_summary = "blue: 1 of 1 channels within accuracy, 3 of 3 entries used\n"
+
+test "a car gets its three files, and other files in cars are passed over" with scenarios {
+  with_teams(() => {
+    write_file("team/cars/._blue.json", "junk")
+    write_file("team/cars/notes.txt", "junk")
+    expect run_command("team out") == CommandResult { stdout: blue_summary }
+
+    [tables, faults, sheet] = blue_files("out") else panic("there are three files")
+    expect tables
+      == "channel,unit,decimals,count,value\noil,bar,0,4,0\noil,bar,0,5,4\noil,bar,0,6,20\n"
+    expect faults == "channel,fault_below,fault_above\noil,4,6\n"
+    expect sheet is some(text) and text.starts_with(blue_summary)
+  })
+}
+
+test "a miss in any car is named, exits with 1, and still gets its files" with scenarios {
+  with_teams(() => {
+    write_file("team/cars/amber.json", blue.replace(": 3}", ": 2}"))
+    stdout = "amber: 0 of 1 channels within accuracy, 2 of 2 entries used\n"
+      + "  MISS oil: off by up to 3.000000 bar, where 0.5 is allowed; needs 3 entries, and has 2\n"
+      + blue_summary
+    expect run_command("team out") == CommandResult { exit_code: 1, stdout }
+    expect read_file("out/amber.tables.csv") is not none
+  })
+}
+
+fn expect_refusal(arguments: Str, message: Str) {
+  expect run_command(arguments) == CommandResult { exit_code: 2, stderr: "caltables: {message}\n" }
+  expect blue_files("out") == [none, none, none]
+}
+
+test "a mistake in one car is named, and nothing is written for any" with scenarios {
+  (good, bad, message) = each(
+    (`"p"`, `"q"`, "sensors/q.csv: no such file or folder"),
+    (
+      `"p"`,
+      `"../../other/sensors/p"`,
+      "sensors/../../other/sensors/p.csv: the path or the operation is invalid",
+    ),
+    (`"decimals": 0`, `"decimals": 9`, `cars/red.json: "channels[0].decimals": must be 0 to 4`),
+    (
+      ": 3}",
+      ": 1}",
+      "cars/red.json: table_entries must be at least 2, which is two for each channel",
+    ),
+  )
+  with_teams(() => {
+    write_file("team/cars/red.json", blue.replace(good, bad))
+    expect_refusal("team out", message)
+  })
+}
+
+test "a mistake in a sensor's file is named" with scenarios {
+  with_teams(() => {
+    write_file("team/sensors/p.csv", "bar,volts\n0,4\n4,five\n")
+    expect_refusal("team out", "sensors/p.csv: line 3: expected two numbers")
+  })
+}
+
+test "a team with no cars is refused" with scenarios {
+  with_teams(() => {
+    expect_refusal("team/sensors out", "cars: no such file or folder")
+    write_file("team/cars/notes.txt", "junk")
+    remove_file("team/cars/blue.json")
+    expect_refusal("team out", "cars: it has no .json files")
+  })
+}
+
+test "output that can't be written exits with 3" with scenarios {
+  with_teams(() => {
+    write_file("out/blue.tables.csv/in-the-way", "")
+    expect run_command("team out")
+      == CommandResult { exit_code: 3, stderr: "caltables: out/blue.tables.csv: it's a folder\n" }
+  })
+}
+
+test "two runs at once act as if one ran after the other" with scenarios {
+  with_teams(() => check_concurrent("team out", "other out"))
+}
+
+test "whatever fails, a car's files are never a mix of two runs" with scenarios {
+  with_teams(() => {
+    for arguments in ["team out", "team before", "other after"] {
+      expect run_command(arguments).exit_code == 0
+    }
+
+    (before, after) = (blue_files("before"), blue_files("after"))
+    var exit_code = 0
+    simulate(() => { exit_code = run_command("other out").exit_code })
+
+    left = blue_files("out")
+    if exit_code == 0 { expect left == after }
+    expect is_start_of(left, before) or is_start_of(left, after)
+  })
+}
+
+// Whether `left` has some of a run's files, from the first on, and nothing else.
+fn is_start_of(left: [Text?], whole: [Text?]) -> Bool {
+  kept = left.count(file => file is not none)
+  kept > 0 and left[..kept] == whole[..kept]
+}

@@ -1,0 +1,61 @@
+// Reads a team's folder, which has cars/NAME.json and sensors/NAME.csv, and plans each car.
+import csv
+import io
+import json
+import ./bench { Bench, Label }
+import ./car { Plan }
+
+pub data PlannedCar { name: Label, plan: Plan }
+
+// `file` is the path within the team's folder.
+pub data BadInput { file: Text, reason: Text }
+
+// Returns the cars in order of name.
+pub fn plan_cars(team: Path) -> List<PlannedCar> {
+  files = io.list_names("{team}/cars") catch e {
+    fail BadInput { file: "cars", reason: "{e.reason}" }
+  }
+
+  var cars = List<PlannedCar>()
+  for file in files {
+    if file.starts_with(".") { continue }  // Editors and file managers leave these.
+    stem = file.strip_suffix(".json") else continue
+    name = Label.of(stem)
+      else fail BadInput { file: "cars/{file}", reason: "its name can't be printed" }
+    cars.push(PlannedCar { name, plan: plan_car(team, file) })
+  }
+
+  if cars.is_empty() {
+    fail BadInput { file: "cars", reason: "it has no .json files" }
+  }
+
+  cars
+}
+
+fn plan_car(team: Path, file: Str) -> Plan {
+  {
+    described = car.parse(io.read_text("{team}/cars/{file}"))
+    described.plan(described.channels.map(channel => read_sensor(team, channel.sensor)))
+  } catch e {
+    reason = match e {
+      BadInput(in_sensor) => fail in_sensor
+      io.Error(unread) => "{unread.reason}"
+      json.Error(malformed) => "{malformed}"
+      car.Problem(problem) => problem.message()
+    }
+
+    fail BadInput { file: "cars/{file}", reason }
+  }
+}
+
+fn read_sensor(team: Path, name: Str) -> Bench {
+  bench.parse(io.read_text("{team}/sensors/{name}.csv")) catch e {
+    reason = match e {
+      io.Error(unread) => "{unread.reason}"
+      csv.ParseError(malformed) => "{malformed}"
+      bench.Problem(problem) => problem.message()
+    }
+
+    fail BadInput { file: "sensors/{name}.csv", reason }
+  }
+}
