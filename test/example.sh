@@ -1,0 +1,14 @@
+#!/bin/sh
+# Runs the built program on the example team, as README.md does.
+set -eu
+
+"$PROGRAM" "$(dirname "$0")/../example" tables > printed
+diff - printed <<END
+car-7: 5 of 5 channels within accuracy, 64 of 64 entries used
+test-mule: 3 of 3 channels within accuracy, 24 of 24 entries used
+END
+
+# Each file has a header, and then a row for each entry or each channel.
+[ "$(wc -l < tables/car-7.tables.csv)" -eq 65 ]
+[ "$(wc -l < tables/car-7.faults.csv)" -eq 6 ]
+[ "$(grep -c ' ok$' tables/car-7.errors.txt)" -eq 5 ]
