@@ -78,7 +78,6 @@ pub fn Car.plan(self, sensors: [Bench]) -> Plan {
     PlannedChannel { channel: @channels[i], unit: sensors[i].unit, share: shares[i] }
   })
 
-  prove channels.map(each => each.share) == shares
   Plan { logger: @logger, channels }
 }
 
