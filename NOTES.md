@@ -18,3 +18,25 @@
 4. Every channel that misses its accuracy is named, and no other is.
 5. A car's tables never take more entries than its logger has.
 6. No channel goes short of entries if the logger has enough for what they all need.
+
+## Other rules
+- Count n stands for n × `reference_volts` / 2^`adc_bits`. A converter has 2 to 16 bits.
+- Values run from -32,767 to 32,767 steps. A channel that goes beyond is refused, and not rescaled.
+- An accuracy has at most six decimal places, and an error that equals it meets it.
+- The curve is a monotone cubic through the measurements, drawn as 1/T against ln R for `ntc_ohms`.
+- Repeated measurements of one value are averaged, on those axes. A signal that stalls or turns back
+  from one value to the next is refused, even if only one repeat does.
+- A bench range that reaches an end of the converter's is cut there. The sheet notes it, and it isn't
+  a miss.
+- Entries may sit off the curve, even at its ends, where that lowers the worst error. A table never
+  changes direction.
+- Every channel gets at least two entries, and a logger with fewer than that is refused. Between
+  channels that need equally many, the one that's listed later goes short.
+- Spare entries go to whichever channel has the most error for its accuracy. Those that would help
+  no channel are left unused.
+- "Needs N entries" is the fewest that the search found.
+- A car needs at least one channel, and its channels need different names. Unknown fields are refused.
+- Only the first mistake in the input is reported. Sensors that no car uses aren't read, and nor are
+  files in cars/ that are hidden or don't end in .json.
+- A car's error sheet is written last, so if it's missing, run the command again. Files of cars that
+  have since been removed are left where they are.
