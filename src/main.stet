@@ -24,7 +24,7 @@ fn main() -> u8 {
 
   // Every car is planned before any is saved, so a mistake in the input changes no file.
   cars = team.plan_cars(options.team.path()) catch e {
-    return give_up(:bad_input, "{e.file}: {e.reason}")
+    return give_up(:bad_input, "{options.team.text().trim_suffix("/")}/{e.file}: {e.reason}")
   }
 
   save_cars(options.out.path(), cars) catch e { return give_up(:not_written, e.unquoted()) }

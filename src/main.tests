@@ -63,17 +63,21 @@ fn expect_refusal(arguments: Str, message: Str) {
 
 test "a mistake in one car is named, and nothing is written for any" with scenarios {
   (good, bad, message) = each(
-    (`"p"`, `"q"`, "sensors/q.csv: no such file or folder"),
+    (`"p"`, `"q"`, "team/sensors/q.csv: no such file or folder"),
     (
       `"p"`,
       `"../../other/sensors/p"`,
-      "sensors/../../other/sensors/p.csv: the path or the operation is invalid",
+      "team/sensors/../../other/sensors/p.csv: the path or the operation is invalid",
     ),
-    (`"decimals": 0`, `"decimals": 9`, `cars/red.json: "channels[0].decimals": must be 0 to 4`),
+    (
+      `"decimals": 0`,
+      `"decimals": 9`,
+      `team/cars/red.json: "channels[0].decimals": must be 0 to 4`,
+    ),
     (
       ": 3}",
       ": 1}",
-      "cars/red.json: table_entries must be at least 2, which is two for each channel",
+      "team/cars/red.json: table_entries must be at least 2, which is two for each channel",
     ),
   )
   with_teams(() => {
@@ -85,16 +89,16 @@ test "a mistake in one car is named, and nothing is written for any" with scenar
 test "a mistake in a sensor's file is named" with scenarios {
   with_teams(() => {
     write_file("team/sensors/p.csv", "bar,volts\n0,4\n4,five\n")
-    expect_refusal("team out", "sensors/p.csv: line 3: expected two numbers")
+    expect_refusal("team out", "team/sensors/p.csv: line 3: expected two numbers")
   })
 }
 
 test "a team with no cars is refused" with scenarios {
   with_teams(() => {
-    expect_refusal("team/sensors out", "cars: no such file or folder")
+    expect_refusal("team/sensors/ out", "team/sensors/cars: no such file or folder")
     write_file("team/cars/notes.txt", "junk")
     remove_file("team/cars/blue.json")
-    expect_refusal("team out", "cars: it has no .json files")
+    expect_refusal("team out", "team/cars: it has no .json files")
   })
 }
 
