@@ -2,8 +2,10 @@
 """Audits the built program's files with a logger and physics of its own.
 
 The sensors are ideal, so the true value at each count has a formula. It's found here by running
-each circuit forward and bisecting, where the program runs it backward.
+each circuit forward and bisecting, where the program runs it backward. A sensor that bends is only
+known at its measurements, so between those it's read from a spline, which is also our own.
 """
+import bisect
 import csv
 import json
 import math
@@ -17,13 +19,28 @@ def thermistor_ohms(degrees):
     return 2500 * math.exp(3500 * (1 / (degrees + 273.15) - 1 / 293.15))
 
 
+def bent_thermistor_ohms(degrees):
+    return thermistor_ohms(degrees) * math.exp(-2e5 * (1 / (degrees + 273.15) - 1 / 293.15) ** 2)
+
+
+def pt200_ohms(degrees):
+    return 200 * (1 + 3.9083e-3 * degrees - 5.775e-7 * degrees**2)
+
+
 # Each sensor's header, the values that it was measured at, and its signal for a value.
 SENSORS = {
     "ntc": ("degC,ntc_ohms", [-30, 0, 45, 100, 150], thermistor_ohms),
     "sender": ("bar,ohms", [0, 4, 10], lambda bar: 10.3 + 17.4 * bar),
     "wide": ("kPa,volts", [-327, 327], lambda kpa: 2.5 + kpa / 140),
     "loop": ("bar,milliamps", [0, 70, 250], lambda bar: 4.01 + bar * 0.064),
+    "bent-ntc": ("degC,ntc_ohms", [-30, -20, 15, 30, 85, 150], bent_thermistor_ohms),
+    "pt200": ("degC,ohms", [-20, 50, 300, 420, 1000], pt200_ohms),
+    "boost": ("bar,volts", [0, 0.2, 0.9, 1.2, 2.3, 3], lambda bar: 4.6 - 1.9 * bar + bar**2 / 6),
 }
+
+# The sensors that bend on the spline's axes, and how far the spline may stray from their physics.
+# Straight lines between the measurements would stray about four times as far, or more.
+BENT = {"bent-ntc": 0.1, "pt200": 4, "boost": 0.006}
 
 WIRINGS = [
     ("ntc", {"type": "pull_up", "ohms": 1000, "supply_volts": 5, "lead_ohms": 0.7}),
@@ -33,6 +50,13 @@ WIRINGS = [
     ("wide", {"type": "divider", "top_ohms": 4700, "bottom_ohms": 10000}),
     ("wide", {"type": "amplifier", "gain": -1.3, "offset_volts": 5.7}),
     ("loop", {"type": "shunt", "ohms": 180}),
+]
+
+BENT_WIRINGS = [
+    ("bent-ntc", {"type": "pull_up", "ohms": 1000, "supply_volts": 5, "lead_ohms": 0.7}),
+    ("pt200", {"type": "pull_down", "ohms": 470, "supply_volts": 5, "lead_ohms": 0.3}),
+    ("boost", {"type": "direct"}),
+    ("boost", {"type": "divider", "top_ohms": 4700, "bottom_ohms": 10000}),
 ]
 
 
@@ -49,6 +73,43 @@ def pin_volts(circuit, signal):
     if kind == "shunt":
         return signal / 1000 * circuit["ohms"]
     return signal
+
+
+def monotone_cubic(points):
+    """Returns Fritsch and Butland's curve through points that keep rising or keep falling."""
+    xs, ys = zip(*sorted(points))
+
+    def secant(i, j):
+        return (ys[j] - ys[i]) / (xs[j] - xs[i])
+
+    def inner_slope(i):
+        alpha = (1 + (xs[i + 1] - xs[i]) / (xs[i + 1] - xs[i - 1])) / 3
+        return 1 / (alpha / secant(i - 1, i) + (1 - alpha) / secant(i, i + 1))
+
+    def end_slope(a, b, c):
+        slope = secant(a, b) + secant(a, c) - secant(b, c)
+        return slope if slope * secant(a, b) > 0 else 0
+
+    slopes = [end_slope(0, 1, 2), *map(inner_slope, range(1, len(xs) - 1)), end_slope(-1, -2, -3)]
+
+    def at(x):
+        i = bisect.bisect(xs, x, 1, len(xs) - 1) - 1
+        width = xs[i + 1] - xs[i]
+        t = (x - xs[i]) / width
+        left = (1 + 2 * t) * ys[i] + t * width * slopes[i]
+        right = (3 - 2 * t) * ys[i + 1] - (1 - t) * width * slopes[i + 1]
+        return (1 - t) ** 2 * left + t**2 * right
+
+    return at
+
+
+def law_from_bench(sensor):
+    """Returns the function from a signal to a value that a sensor's measurements give."""
+    header, measured, signal_of = SENSORS[sensor]
+    if header != "degC,ntc_ohms":
+        return monotone_cubic((signal_of(value), value) for value in measured)
+    spline = monotone_cubic((math.log(signal_of(t)), 1 / (t + 273.15)) for t in measured)
+    return lambda ohms: 1 / spline(math.log(ohms)) - 273.15
 
 
 def true_values(logger, channel):
@@ -69,7 +130,14 @@ def true_values(logger, channel):
     ends = sorted([measured[0], measured[-1]], key=count_of)
     first = max(math.ceil(count_of(ends[0])), 1)
     last = min(math.floor(count_of(ends[1])), counts - 2)
-    return {count: value_of(count) for count in range(first, last + 1)}
+    physics = {count: value_of(count) for count in range(first, last + 1)}
+    if channel["sensor"] not in BENT:
+        return physics
+
+    law = law_from_bench(channel["sensor"])
+    curve = {count: law(signal_of(value)) for count, value in physics.items()}
+    assert max(abs(curve[count] - physics[count]) for count in curve) < BENT[channel["sensor"]]
+    return curve
 
 
 def logger_readings(entries):
@@ -138,6 +206,17 @@ def make_car(name, rng, bits, reference_volts, entries):
     return {"logger": logger, "channels": channels}
 
 
+def make_bent_car(name, rng, bits, entries):
+    channels = []
+    for i, (sensor, circuit) in enumerate(BENT_WIRINGS):
+        decimals = rng.choice([3, 4] if sensor == "boost" else [0, 1])
+        accuracy = rng.choice([4, 6, 20, 90]) / 10 ** (decimals + 1)
+        wiring = {"name": f"{name}-{i}", "sensor": sensor, "circuit": circuit}
+        channels.append({**wiring, "decimals": decimals, "accuracy": accuracy})
+    logger = {"adc_bits": bits, "reference_volts": 5, "table_entries": entries}
+    return {"logger": logger, "channels": channels}
+
+
 def write_team(cars):
     os.makedirs("team/sensors")
     os.makedirs("team/cars")
@@ -155,6 +234,9 @@ def main():
     for i in range(20):
         bits, volts = rng.choice([6, 8, 10, 12]), rng.choice([3.3, 4.096, 5])
         cars[f"car{i}"] = make_car(f"car{i}", rng, bits, volts, rng.choice([14, 24, 48, 200]))
+    for i in range(12):
+        bits, entries = rng.choice([8, 10, 12]), rng.choice([8, 40, 120, 400])
+        cars[f"bent{i}"] = make_bent_car(f"bent{i}", rng, bits, entries)
     write_team(cars)
 
     run = subprocess.run([os.environ["PROGRAM"], "team", "out"], capture_output=True, text=True)
