@@ -20,6 +20,12 @@ test "a count that's exactly on an end of the bench range is in range" {
   expect (Int(curve.first), Int(curve.last())) == (low, low + 700)
 }
 
+test "a measurement that's far away doesn't stretch the other end of the range" {
+  far = each("1e9", "1e13", "9.9e37")  // A meter logs the last of these for an overload.
+  expect direct("0,1\n10,{far}").first == 1000
+  expect direct("0,-{far}\n10,1").last() == 1000
+}
+
 test "the converter's end counts are left out" {
   low = direct("0,0\n10,1")
   expect (low.first, low.last(), low.is_clipped) == (1, 1000, true)

@@ -4,6 +4,7 @@
 pub data Point { x: F64, y: F64 }
 
 pub type Spline { points: List<Point>, slopes: List<F64> }
+  claim @points.size >= 2
 
 // The points have to be in order of x, and their y may rise or fall, but not do both.
 pub fn Spline.through(take points: List<Point>) -> Spline {
@@ -14,16 +15,34 @@ pub fn Spline.through(take points: List<Point>) -> Spline {
   Spline { points, slopes }
 }
 
-// The part of an interval that floating point may lose, when x is meant to be exactly on an end.
-const rounding_slack = 1e-12
+// Whether x is between the first point and the last. Nothing was measured beyond those.
+pub fn Spline.covers(self, x: F64) -> Bool {
+  spec low = @points[0].x
+  spec high = @points[@points.size - 1].x
+  claim if -1e50 <= low <= x <= high <= 1e50 { result }
+  claim if result and low.abs() <= 1e50 { x >= low - 2e-12 * max(low.abs(), 1.0) }
+  claim if result and high.abs() <= 1e50 { x <= high + 2e-12 * max(high.abs(), 1.0) }
 
-// Returns none beyond the first or the last point, since nothing was measured there.
+  last = @points.size - 1
+  (start, end) = (@points[0].x, @points[last].x)
+  start - slack_at(start, @points[1].x) <= x <= end + slack_at(end, @points[last - 1].x)
+}
+
+// What floating point may lose, when x is meant to be exactly on an end. It's a small part of the
+// end's interval, and of the end itself, since a far-off neighbor can make that interval huge.
+fn slack_at(end: F64, neighbor: F64) -> F64 {
+  (width, size) = ((end - neighbor).abs(), max(end.abs(), 1.0))
+  1e-12 * if width < size { width } else { size }
+}
+
 pub fn Spline.at(self, x: F64) -> F64? {
+  claim (result is not none) == @covers(x)
+
+  if not @covers(x) { return none }
   after = @points.partition_point(point => point.x < x).clamp(1, @points.size - 1)
   (left, right) = (@points[after - 1], @points[after])
   width = right.x - left.x
   t = (x - left.x) / width
-  if not (-rounding_slack <= t <= 1.0 + rounding_slack) { return none }
 
   rise = right.y - left.y
   bend = (1.0 - t) * (@slopes[after - 1] * width - rise) - t * (@slopes[after] * width - rise)
