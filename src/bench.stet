@@ -76,8 +76,14 @@ fn Axes.value_of(self, y: F64) -> F64 {
   }
 }
 
+// Whether this signal is between the lowest and the highest that were measured.
+pub spec fn Bench.covers(self, signal: F64) -> Bool { @spline.covers(@axes.x_of(signal)) }
+
 // Returns the temperature or pressure that gives this signal, or none if it's beyond the bench's.
 pub fn Bench.value_at(self, signal: F64) -> F64? {
+  claim never panics
+  claim (result is not none) == @covers(signal)
+
   @axes.value_of(try @spline.at(@axes.x_of(signal)))
 }
 

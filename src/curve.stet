@@ -25,6 +25,8 @@ pub table step_of(decimals: Decimals) -> Step {
   4 => 100
 }
 
+claim every decimals: Decimals { step_of(decimals) * 10.power(decimals) == 1_000_000 }
+
 pub type Bits = Int where 2 <= it <= 16
 
 // A logger's analog-to-digital converter.
@@ -51,26 +53,95 @@ pub table Problem | message: Str {
 }
 
 pub fn combine(sensor: Bench, wiring: Circuit, converter: Converter, decimals: Decimals) -> Curve {
+  claim if succeeds { is_curve_of(result, sensor, wiring, converter) }
+
   // The converter's end counts are never in range, since a broken or shorted wire gives them too.
   claim if succeeds { 0 < result.first and result.last() < converter.top_count() }
   claim if succeeds { result.step == step_of(decimals) }
 
+  // A channel is only refused for the reason that's given.
+  claim (fails Problem.wrong_circuit) == (wiring.input() != sensor.signal.quantity)
+  claim if fails Problem.too_few_counts {
+    every a: Count, b: Count {
+      if is_calibrated(sensor, wiring, converter, a) and a != b {
+        not is_calibrated(sensor, wiring, converter, b)
+      }
+    }
+  }
+
+  claim if fails Problem.value_too_large {
+    any count: Count {
+      is_calibrated(sensor, wiring, converter, count)
+        and not fits(millionths_at(sensor, wiring, converter, count), step_of(decimals))
+    }
+  }
+
   if wiring.input() != sensor.signal.quantity { fail Problem.wrong_circuit }
 
-  top = Int(converter.top_count())
-  var first = 1
-  while first < top and value_at(sensor, wiring, converter.volts_at(first)) is none { first += 1 }
+  (top, step) = (Int(converter.top_count()), step_of(decimals))
+  var first = 1, truths = List<Millionths>()
+  for count in 1..top {
+    invariant 1 <= first and first + truths.size <= count
+    invariant every c: Count {
+      if c < count {
+        is_calibrated(sensor, wiring, converter, c) == (first <= c < first + truths.size)
+      }
+    }
 
-  step = step_of(decimals)
-  var truths = List<Millionths>()
-  for count in first..top {
-    value = value_at(sensor, wiring, converter.volts_at(count)) else break
+    invariant every i, truth in truths {
+      millionths_at(sensor, wiring, converter, Count(first + i)) == Int(truth)
+    }
+
+    value = value_at(sensor, wiring, converter.volts_at(count)) else continue
+    if truths.is_empty() { first = count }
+    if count != first + truths.size { panic("a circuit goes one way, so the range has no gaps") }
     truths.push(to_millionths(value, step) else fail Problem.value_too_large)
   }
 
   if truths.size < 2 { fail Problem.too_few_counts }
   is_clipped = [0, top].any(end => value_at(sensor, wiring, converter.volts_at(end)) is not none)
   Curve { first: Count(first), truths, step, is_clipped }
+}
+
+// Whether the curve has just the calibrated counts, with the sensor's value at each.
+pub spec fn is_curve_of(
+  curve: Curve,
+  sensor: Bench,
+  wiring: Circuit,
+  converter: Converter,
+) -> Bool {
+  (every count: Count {
+    (curve.first <= count <= curve.last()) == is_calibrated(sensor, wiring, converter, count)
+  })
+    and every i, truth in curve.truths {
+      millionths_at(sensor, wiring, converter, Count(Int(curve.first) + i)) == Int(truth)
+    }
+}
+
+// Whether a count stands for a signal that the bench covers, and isn't an end of the converter's.
+pub spec fn is_calibrated(
+  sensor: Bench,
+  wiring: Circuit,
+  converter: Converter,
+  count: Count,
+) -> Bool {
+  0 < count < (1 << converter.bits) - 1
+    and signal_for(wiring, converter, count) is some(signal)
+    and sensor.covers(signal)
+}
+
+spec fn signal_for(wiring: Circuit, converter: Converter, count: Count) -> F64? {
+  wiring.signal_at(F64(count) * converter.reference_volts / F64(1 << converter.bits))
+}
+
+// The sensor's value at a count, to the nearest millionth.
+spec fn millionths_at(sensor: Bench, wiring: Circuit, converter: Converter, count: Count) -> Int? {
+  value = try sensor.value_at(try signal_for(wiring, converter, count))
+  (value * 1e6).round().to_int()
+}
+
+spec fn fits(millionths: Int?, step: Step) -> Bool {
+  millionths is some(amount) and amount.abs() <= max_value * step
 }
 
 fn value_at(sensor: Bench, wiring: Circuit, volts: F64) -> F64? {

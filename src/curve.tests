@@ -1,5 +1,5 @@
 import ./bench
-import ./circuit { Bias }
+import ./circuit { Amplifier, Bias, Divider, Shunt }
 
 // One count is a millivolt.
 const millivolts = Converter { bits: 12, reference_volts: 4.096 }
@@ -18,6 +18,34 @@ test "a count that's exactly on an end of the bench range is in range" {
   low = each(1..40)
   curve = direct("0,0.{low.zero_pad(3)}\n10,0.{low + 700}")
   expect (Int(curve.first), Int(curve.last())) == (low, low + 700)
+}
+
+test "an end that's exactly on a count is in range through any circuit, even where it's 0" {
+  (measurements, wiring, first, last) = each(
+    ("volts\n0,0\n1,0.1", Circuit.amplifier(Amplifier { gain: 7.0, offset_volts: 0.7 }), 700, 1400),
+    (
+      "volts\n0,0\n1,0.1",
+      Circuit.amplifier(Amplifier { gain: -3.0, offset_volts: 2.3 }),
+      2000,
+      2300,
+    ),
+    (
+      "volts\n0,0.3\n1,9.9",
+      Circuit.divider(Divider { top_ohms: 2.0, bottom_ohms: 1.0 }),
+      100,
+      3300,
+    ),
+    ("milliamps\n0,4\n1,20", Circuit.shunt(Shunt { ohms: 150.0 }), 600, 3000),
+    (
+      "ohms\n0,0\n1,98",
+      Circuit.pull_up(Bias { ohms: 98.0, supply_volts: 4.95, lead_ohms: 2.0 }),
+      99,
+      2500,
+    ),
+    ("ohms\n0,1e5\n1,4.9e6", Circuit.pull_down(Bias { ohms: 1e5, supply_volts: 3.3 }), 66, 1650),
+  )
+  curve = combine(bench.parse("bar,{measurements}"), wiring, millivolts, 2)
+  expect (Int(curve.first), Int(curve.last())) == (first, last)
 }
 
 test "a measurement that's far away doesn't stretch the other end of the range" {

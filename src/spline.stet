@@ -4,7 +4,7 @@
 pub data Point { x: F64, y: F64 }
 
 pub type Spline { points: List<Point>, slopes: List<F64> }
-  claim @points.size >= 2
+  claim @points.size >= 2 and @slopes.size == @points.size
 
 // The points have to be in order of x, and their y may rise or fall, but not do both.
 pub fn Spline.through(take points: List<Point>) -> Spline {
