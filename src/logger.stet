@@ -16,6 +16,15 @@ pub type Table { pub readonly entries: List<Entry> }
   claim @entries.size >= 2
   claim every i in 1..@entries.size { @entries[i - 1].count < @entries[i].count }
   claim every i in 1..@entries.size { can_join(@entries[i - 1], @entries[i]) }
+  claim never_falls(@entries) or never_rises(@entries)
+
+fn never_falls(entries: [Entry]) -> Bool {
+  every i in 1..entries.size { entries[i - 1].value <= entries[i].value }
+}
+
+fn never_rises(entries: [Entry]) -> Bool {
+  every i in 1..entries.size { entries[i - 1].value >= entries[i].value }
+}
 
 // Whether the logger can draw a line between two entries without overflowing.
 fn can_join(left: Entry, right: Entry) -> Bool {
@@ -23,11 +32,11 @@ fn can_join(left: Entry, right: Entry) -> Bool {
   run > 0 and (right.value - left.value).abs() * run <= max_product
 }
 
-// Returns none if the logger couldn't use these entries.
+// Returns none if the logger couldn't use these entries, or if their values change direction.
 pub fn Table.of(take entries: List<Entry>) -> Table? {
   claim if result is some(table) { table.entries == old entries }
 
-  if entries.size < 2 { return none }
+  if entries.size < 2 or not (never_falls(entries) or never_rises(entries)) { return none }
   for i in 1..entries.size {
     if not can_join(entries[i - 1], entries[i]) { return none }
   }
@@ -76,4 +85,43 @@ fn interpolate(left: Entry, right: Entry, count: Count) -> Value {
   run = i32(right.count) - i32(left.count)
   along = i32(count) - i32(left.count)
   Int(i32(left.value) + rise * along / run)
+}
+
+// What the logger shows never turns back as the count goes up, even with its rounding.
+pub proof fn readings_keep_their_direction(table: Table, a: Count, b: Count, c: Count) {
+  require a <= b <= c
+  claim if table.reading(a) is some(first) and table.reading(c) is some(last) {
+    table.reading(b) is some(between) and min(first, last) <= between <= max(first, last)
+  }
+
+  if table.fault_below() <= a and c <= table.fault_above() {
+    readings_in_order(table, a, b)
+    readings_in_order(table, b, c)
+  }
+}
+
+proof fn readings_in_order(table: Table, a: Count, b: Count) {
+  require table.fault_below() <= a <= b <= table.fault_above()
+  claim table.reading(a) is some(before)
+    and table.reading(b) is some(after)
+    and if never_falls(table.entries) { before <= after } else { before >= after }
+  decreases b
+
+  // A count and the one before it are always on one line.
+  if a < b {
+    readings_in_order(table, a, b - 1)
+    end = table.entries.partition_point(entry => entry.count < b)
+    line_keeps_its_direction(table.entries[end - 1], table.entries[end], b)
+  }
+}
+
+proof fn line_keeps_its_direction(left: Entry, right: Entry, count: Int) {
+  require left.count < count <= right.count
+  claim if left.value <= right.value {
+    on_line(left, right, count - 1) <= on_line(left, right, count)
+  }
+
+  claim if left.value >= right.value {
+    on_line(left, right, count - 1) >= on_line(left, right, count)
+  }
 }

@@ -30,7 +30,7 @@ pub fn place(curve: Curve, tolerance: Size, max_entries: Int) -> Table? {
     Entry { count: Count(Int(curve.first) + knot.at), value: Value(sign * knot.value) }
   })
 
-  Table.of(entries) else panic("the search only draws lines that the logger can")
+  Table.of(entries) else panic("the search only draws lines that the logger can, and all one way")
 }
 
 fn band_around(truth: Int, tolerance: Size, step: Int) -> Band {

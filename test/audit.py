@@ -175,6 +175,8 @@ def audit_car(name, car, printed):
         readings = logger_readings([(int(row["count"]), int(row["value"])) for row in rows])
         truths = true_values(car["logger"], channel)
         assert readings.keys() == truths.keys(), key
+        shown = list(readings.values())
+        assert shown == sorted(shown, reverse=truths[min(truths)] > truths[max(truths)]), key
         assert int(faults[key]["fault_below"]) == min(truths), key
         assert int(faults[key]["fault_above"]) == max(truths), key
 
