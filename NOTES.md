@@ -26,6 +26,8 @@
 - The curve is a monotone cubic through the measurements, drawn as 1/T against ln R for `ntc_ohms`.
 - Repeated measurements of one value are averaged, on those axes. A signal that stalls or turns back
   from one value to the next is refused, even if only one repeat does.
+- A channel is refused if floating point makes its curve change direction, which takes measurements
+  of wildly different sizes, such as 4 beside 1e14.
 - A bench range that reaches an end of the converter's is cut there. The sheet notes it, and it isn't
   a miss.
 - Entries may sit off the curve, even at its ends, where that lowers the worst error. A table never

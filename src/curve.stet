@@ -46,14 +46,23 @@ pub data Curve {
 
 pub fn Curve.last(self) -> Count { Count(Int(@first) + @truths.size - 1) }
 
+// Whether the true value never changes direction.
+pub spec fn Curve.goes_one_way(self) -> Bool {
+  (every i in 1..@truths.size { @truths[i - 1] <= @truths[i] })
+    or every i in 1..@truths.size { @truths[i - 1] >= @truths[i] }
+}
+
 pub table Problem | message: Str {
   wrong_circuit   | "its circuit can't take the kind of signal that its sensor gives"
   too_few_counts  | "its bench range covers fewer than two of the logger's counts"
   value_too_large | "its values don't fit in 16 bits, so it needs fewer decimals or a larger unit"
+  turns_back      | "its measurements are so far apart in size that rounding spoils its curve"
 }
 
 pub fn combine(sensor: Bench, wiring: Circuit, converter: Converter, decimals: Decimals) -> Curve {
-  claim if succeeds { is_curve_of(result, sensor, wiring, converter) }
+  claim if succeeds {
+    is_curve_of(result, sensor, wiring, converter) and result.goes_one_way()
+  }
 
   // The converter's end counts are never in range, since a broken or shorted wire gives them too.
   claim if succeeds { 0 < result.first and result.last() < converter.top_count() }
@@ -73,6 +82,12 @@ pub fn combine(sensor: Bench, wiring: Circuit, converter: Converter, decimals: D
     any count: Count {
       is_calibrated(sensor, wiring, converter, count)
         and not fits(millionths_at(sensor, wiring, converter, count), step_of(decimals))
+    }
+  }
+
+  claim if fails Problem.turns_back {
+    every curve: Curve {
+      if is_curve_of(curve, sensor, wiring, converter) { not curve.goes_one_way() }
     }
   }
 
@@ -99,6 +114,10 @@ pub fn combine(sensor: Bench, wiring: Circuit, converter: Converter, decimals: D
   }
 
   if truths.size < 2 { fail Problem.too_few_counts }
+
+  // The spline goes one way, but floating point may not, beside a measurement as large as 1e14.
+  if not (truths.is_sorted() or truths.reversed().is_sorted()) { fail Problem.turns_back }
+
   is_clipped = [0, top].any(end => value_at(sensor, wiring, converter.volts_at(end)) is not none)
   Curve { first: Count(first), truths, step, is_clipped }
 }

@@ -88,3 +88,23 @@ test "a channel that can't be read is refused" {
     0,
   ) fails Problem.wrong_circuit
 }
+
+test "a curve that rounding has made ragged is refused" {
+  converter = Converter { bits: 8, reference_volts: 5.0 }
+  sensor = bench.parse("bar,volts\n-3e14,-1e14\n4,4\n4.5,5")
+  expect combine(sensor, :direct, converter, 2) fails Problem.turns_back
+}
+
+type Steps = List<(u8, u8)> where it.size <= 6
+
+test "rounding never makes a curve of ordinary measurements ragged" (steps: Steps, falls: Bool) {
+  // Some steps are tiny beside their neighbors, which makes the curve nearly level there.
+  var text = "bar,volts\n0,0\n", value = 0.0, volts = 0.0
+  for (rise, run) in [(u8(1), u8(99))][..] + steps {
+    value += F64(1 + Int(rise)).powi(3) / if falls { -1e4 } else { 1e4 }
+    volts += F64(1 + Int(run)) / 400.0
+    text += "{value},{volts}\n"
+  }
+
+  expect combine(bench.parse(text), :direct, millivolts, 0) succeeds
+}
