@@ -1,7 +1,7 @@
 // One channel's curve: the true value at each raw count, from its sensor, circuit and converter.
 import ./bench { Bench }
 import ./circuit { Circuit, Positive }
-import ./logger { Count, max_value }
+import ./logger { Count, Value, max_value }
 
 // An amount in a channel's unit. Errors are worked out in its millionths, so that they're exact.
 pub type Amount = Decimal(6)
@@ -50,6 +50,13 @@ pub fn Curve.last(self) -> Count { Count(Int(@first) + @truths.size - 1) }
 pub spec fn Curve.goes_one_way(self) -> Bool {
   (every i in 1..@truths.size { @truths[i - 1] <= @truths[i] })
     or every i in 1..@truths.size { @truths[i - 1] >= @truths[i] }
+}
+
+// Whether each count has some value that the logger could show, within `tolerance` millionths.
+pub spec fn Curve.can_be_shown_within(self, tolerance: Int) -> Bool {
+  every truth in @truths {
+    any value: Value { (value * @step - truth).abs() <= tolerance }
+  }
 }
 
 pub table Problem | message: Str {

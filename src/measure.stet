@@ -1,7 +1,7 @@
 // Measures a table against its curve. Every error that's reported comes from here, and not from the
 // search that proposed the table.
 import ./curve { Curve }
-import ./logger { Count, Table }
+import ./logger { Count, Table, Value }
 
 // The largest error in millionths, and the first count that has it.
 pub data Worst { error: Size, count: Count }
@@ -54,6 +54,20 @@ fn worst_error(table: Table, curve: Curve) -> Worst {
   }
 
   worst
+}
+
+// No table beats what the logger's steps allow.
+pub proof fn error_is_within_reach(calibration: Calibration, tolerance: Int) {
+  claim if calibration.worst.error <= tolerance { calibration.curve.can_be_shown_within(tolerance) }
+
+  spec curve = calibration.curve
+  if calibration.worst.error <= tolerance {
+    prove every i, truth in curve.truths {
+      any value: Value { (value * curve.step - truth).abs() <= tolerance }
+    } by {
+      prove error_at(calibration.table, curve, Count(Int(curve.first) + i)) <= tolerance
+    }
+  }
 }
 
 pub proof fn faults_are_just_the_uncalibrated_counts(calibration: Calibration, count: Count) {

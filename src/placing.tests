@@ -1,4 +1,3 @@
-import ./curve { Millionths }
 import ./measure { Calibration }
 import ./samples { Shape, curve_of }
 

@@ -29,9 +29,14 @@ pub spec fn total_entries(shares: [Share]) -> Int {
 // Returns a share for each demand, in the same order.
 pub fn share_out(demands: [Demand], budget: Int) -> List<Share> {
   require budget >= 2 * demands.size
+  proved require every demand in demands { demand.curve.goes_one_way() }
   claim total_entries(result) <= budget
   claim result.size == demands.size
   claim every i, share in result { answers(share, demands[i]) }
+  claim every share in result {
+    are_true_needs(share.needs, share.calibration.curve, share.accuracy)
+  }
+
   claim if total_needs(result) <= budget { all_met_that_can_be(result) }
 
   var shares = demands.map(demand => least_share(demand))
@@ -46,6 +51,17 @@ pub fn share_out(demands: [Demand], budget: Int) -> List<Share> {
 
 spec fn answers(share: Share, demand: Demand) -> Bool {
   share.calibration.curve == demand.curve and share.accuracy == demand.accuracy
+}
+
+// Some table of that size meets the accuracy. If it's none, then at some count no value that the
+// logger can show is close enough, so no table of any size does.
+pub spec fn are_true_needs(needs: Size?, curve: Curve, accuracy: Accuracy) -> Bool {
+  match needs {
+    some(entries) => any met: Calibration {
+      met.curve == curve and met.table.size() == entries and met.worst.error <= accuracy.units
+    }
+    none => not curve.can_be_shown_within(accuracy.units)
+  }
 }
 
 // A channel whose accuracy is out of reach still takes the two entries that any table has.
@@ -66,12 +82,15 @@ spec fn same_channels(after: [Share], before: [Share]) -> Bool {
 
 // The smallest table found that meets the demand, whatever the budget.
 fn least_share(demand: Demand) -> Share {
+  proved require demand.curve.goes_one_way()
   claim answers(result, demand)
+  claim are_true_needs(result.needs, demand.curve, demand.accuracy)
   claim result.entries() == (result.needs else 2)
   claim result.needs is none or not result.misses()
 
   accuracy = demand.accuracy
   fallback = blank(demand.curve)
+  proof measure.error_is_within_reach(fallback, fallback.worst.error)
   tolerance = Size(min(accuracy.units, fallback.worst.error))
   match attempt(demand.curve, tolerance, max_entries: demand.curve.truths.size) {
     some(calibration) => Share { accuracy, needs: calibration.table.size(), calibration }
@@ -136,6 +155,12 @@ fn neediest(shares: [Share], divisors: [Int]) -> Int? {
 fn attempt(curve: Curve, tolerance: Size, max_entries: Int) -> Calibration? {
   claim if result is some(found) {
     found.curve == curve and found.worst.error <= tolerance and found.table.size() <= max_entries
+  }
+
+  claim if curve.goes_one_way()
+      and curve.can_be_shown_within(tolerance)
+      and max_entries >= curve.truths.size {
+    result is not none
   }
 
   calibration = Calibration(curve, try placing.place(curve, tolerance, max_entries))

@@ -1,3 +1,4 @@
+import ./curve { Millionths }
 import ./samples { Shape, curve_of }
 
 fn demand(shape: Shape, accuracy: Accuracy) -> Demand {
@@ -80,5 +81,52 @@ test "no other choice of channels would meet more accuracies" (wishes: Wishes, s
     }
 
     if cost <= budget { expect shares.count(share => not share.misses()) >= met }
+  }
+}
+
+// A curve from its rise at each count, whose steps are 100 millionths.
+fn curve_rising_by(rises: [u8], sign: Int) -> Curve {
+  var truths: List<Millionths> = [0, Millionths(sign * 7)]
+  for rise in rises {
+    truths.push(Millionths(truths[truths.size - 1] + sign * rise))
+  }
+
+  Curve { first: 1, truths, step: 100 }
+}
+
+test "an accuracy is out of reach just when it's finer than the nearest step at some count" (
+  rises: List<u8>,
+  falls: Bool,
+) {
+  curve = curve_rising_by(rises, if falls { -1 } else { 1 })
+  finest = curve.truths.map(truth => min(truth.abs() % 100, 100 - truth.abs() % 100)).max()
+    else panic("a curve has counts")
+  demands = [finest, finest - 1][..].map(units => {
+    Demand { curve, accuracy: Accuracy(Amount.units(units)) }
+  })
+
+  [reached, beyond] = share_out(demands, 2 * curve.truths.size) else panic("there are two channels")
+  expect reached.needs is not none and not reached.misses()
+  expect beyond.needs is none and beyond.misses()
+}
+
+type Rises = List<u8> where it.size <= 60
+type Channels = List<(Rises, Hundredths)> where it.size <= 4
+
+test "a channel that goes short has fewer entries than it's said to need, and that many cure it" (
+  channels: Channels,
+  spare: u8,
+) {
+  demands = channels.map(((rises, units)) => {
+    Demand { curve: curve_rising_by(rises, 1), accuracy: Accuracy(Amount.units(40 + units / 4)) }
+  })
+
+  shares = share_out(demands, 2 * demands.size + Int(spare) % 16)
+  for share in shares {
+    if share.misses() and share.needs is some(needs) { expect share.entries() < needs }
+  }
+
+  for i, share in share_out(demands, shares.sum(each => each.needs else 2)) {
+    expect share.misses() == (shares[i].needs is none)
   }
 }
