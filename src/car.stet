@@ -3,6 +3,7 @@ import json { Json }
 import ./bench { Bench, Label }
 import ./circuit { Circuit, Positive }
 import ./curve { Bits, Converter, Decimals }
+import ./logger { Count }
 import ./sharing { Accuracy, Demand, Share }
 
 pub data Logger { adc_bits: Bits, reference_volts: Positive, table_entries: Int }
@@ -49,7 +50,12 @@ pub fn parse(text: Str) -> Car {
   car
 }
 
-pub data PlannedChannel { channel: Channel, unit: Label, share: Share }
+// The measurements are only kept for claims, which say how they bear on the rest.
+pub data PlannedChannel { channel: Channel, sensor: ProofOnly<Bench>, unit: Label, share: Share }
+
+fn PlannedChannel.new(take channel: Channel, sensor: Bench, take share: Share) -> PlannedChannel {
+  PlannedChannel { channel, sensor: proof_only(sensor), unit: sensor.unit, share }
+}
 
 pub type Plan { pub readonly logger: Logger, pub readonly channels: List<PlannedChannel> }
   claim sharing.total_entries(@channels.map(each => each.share)) <= @logger.table_entries
@@ -57,14 +63,44 @@ pub type Plan { pub readonly logger: Logger, pub readonly channels: List<Planned
     each.share.accuracy == each.channel.accuracy
       and each.share.calibration.curve.step == curve.step_of(each.channel.decimals)
   }
+  claim every each in @channels { has_its_own_curve(each, @logger) }
+
+// Whether a channel's curve and unit come from its sensor, its circuit and its car's converter.
+spec fn has_its_own_curve(planned: PlannedChannel, logger: Logger) -> Bool {
+  PlannedChannel { channel, sensor, unit, share } = planned
+  unit == sensor.unit
+    and curve.is_curve_of(share.calibration.curve, sensor, channel.circuit, converter_of(logger))
+}
+
+spec fn converter_of(logger: Logger) -> Converter {
+  Converter { bits: logger.adc_bits, reference_volts: logger.reference_volts }
+}
+
+// A plan's tables give a reading at just the counts that their sensors were measured over.
+pub proof fn faults_are_just_what_the_bench_left_out(plan: Plan, count: Count) {
+  claim every each in plan.channels {
+    (each.share.calibration.table.reading(count) is not none)
+      == curve.is_calibrated(each.sensor, each.channel.circuit, converter_of(plan.logger), count)
+  }
+}
 
 // sensors[i] has the measurements for the car's channel i.
 pub fn Car.plan(self, sensors: [Bench]) -> Plan {
   require sensors.size == @channels.size
   claim if succeeds {
-    result.logger.table_entries == @logger.table_entries
+    identical(result.logger, @logger)
       and result.channels.size == @channels.size
-      and every i, each in result.channels { identical(each.channel, @channels[i]) }
+      and every i, each in result.channels {
+        identical(each.channel, @channels[i]) and identical(each.sensor, sensors[i])
+      }
+  }
+
+  // A car is only refused if its logger is too small, or one of its channels is refused.
+  claim (fails Problem.too_few_entries(_)) == (@logger.table_entries < 2 * @channels.size)
+  claim if fails and @logger.table_entries >= 2 * @channels.size {
+    any i, channel in @channels {
+      curve.combine(sensors[i], channel.circuit, converter_of(@logger), channel.decimals) fails _
+    }
   }
 
   least = 2 * @channels.size
@@ -74,10 +110,7 @@ pub fn Car.plan(self, sensors: [Bench]) -> Plan {
   for i, channel in @channels { demands.push(channel.demand(sensors[i], @logger)) }
 
   shares = sharing.share_out(demands, @logger.table_entries)
-  channels = List.filled_by(shares.size, i => {
-    PlannedChannel { channel: @channels[i], unit: sensors[i].unit, share: shares[i] }
-  })
-
+  channels = List.filled_by(shares.size, i => PlannedChannel(@channels[i], sensors[i], shares[i]))
   Plan { logger: @logger, channels }
 }
 

@@ -8,7 +8,7 @@ import ./curve { Amount, Millionths }
 pub fn tables(plan: Plan) -> Text {
   var out = csv.Writer.for_programs(',', line_ending: :lf)
   out.write_row(["channel", "unit", "decimals", "count", "value"])
-  for PlannedChannel { channel, unit, share } in plan.channels {
+  for PlannedChannel { channel, unit, share, .. } in plan.channels {
     for entry in share.calibration.table.entries {
       out.write_row([channel.name, unit, "{channel.decimals}", "{entry.count}", "{entry.value}"])
     }
@@ -50,7 +50,7 @@ pub fn summary(car_name: Str, plan: Plan) -> Text {
 }
 
 fn miss_text(planned: PlannedChannel) -> Text {
-  PlannedChannel { channel, unit, share } = planned
+  PlannedChannel { channel, unit, share, .. } = planned
   remedy = match share.needs {
     some(needs) => "needs {needs} entries, and has {share.entries()}"
     none => "no table can meet that with decimals set to {channel.decimals}"

@@ -65,7 +65,7 @@ pub spec fn are_true_needs(needs: Size?, curve: Curve, accuracy: Accuracy) -> Bo
 }
 
 // A channel whose accuracy is out of reach still takes the two entries that any table has.
-spec fn total_needs(shares: [Share]) -> Int { shares.sum(share => share.needs else 2) }
+pub spec fn total_needs(shares: [Share]) -> Int { shares.sum(share => share.needs else 2) }
 
 spec fn all_met_that_can_be(shares: [Share]) -> Bool {
   every share in shares { share.needs is none or not share.misses() }
