@@ -4,6 +4,7 @@ import ./bench { Bench, Label }
 import ./circuit { Circuit, Positive }
 import ./curve { Bits, Converter, Decimals }
 import ./logger { Count }
+import ./measure { Calibration }
 import ./sharing { Accuracy, Demand, Share }
 
 pub data Logger { adc_bits: Bits, reference_volts: Positive, table_entries: Int }
@@ -64,6 +65,16 @@ pub type Plan { pub readonly logger: Logger, pub readonly channels: List<Planned
       and each.share.calibration.curve.step == curve.step_of(each.channel.decimals)
   }
   claim every each in @channels { has_its_own_curve(each, @logger) }
+  claim every each in @channels {
+    sharing.are_true_needs(each.share.needs, each.share.calibration.curve, each.channel.accuracy)
+  }
+
+  // No channel goes short if the logger has enough for what they all need.
+  claim if sharing.total_needs(@channels.map(each => each.share)) <= @logger.table_entries {
+    every each in @channels {
+      each.share.needs is none or each.share.calibration.worst.error <= each.channel.accuracy.units
+    }
+  }
 
 // Whether a channel's curve and unit come from its sensor, its circuit and its car's converter.
 spec fn has_its_own_curve(planned: PlannedChannel, logger: Logger) -> Bool {
@@ -81,6 +92,18 @@ pub proof fn faults_are_just_what_the_bench_left_out(plan: Plan, count: Count) {
   claim every each in plan.channels {
     (each.share.calibration.table.reading(count) is not none)
       == curve.is_calibrated(each.sensor, each.channel.circuit, converter_of(plan.logger), count)
+  }
+}
+
+// With enough entries, a channel only misses its accuracy if every table for its curve would.
+pub proof fn with_enough_entries_no_miss_is_avoidable(plan: Plan, other: Calibration) {
+  require sharing.total_needs(plan.channels.map(each => each.share)) <= plan.logger.table_entries
+  claim every each in plan.channels {
+    if each.share.misses() and other.curve == each.share.calibration.curve {
+      other.worst.error > each.channel.accuracy.units
+    }
+  } by {
+    measure.error_is_within_reach(other, each.channel.accuracy.units)
   }
 }
 

@@ -158,6 +158,19 @@ def read_rows(path):
         return list(csv.DictReader(file))
 
 
+def audit_remedy(channel, truths, entries, sheet):
+    """Checks what the sheet says would cure a miss, and returns the entries that it asks for."""
+    remedy = re.search(f"MISS {channel['name']}: .*; (.*)", sheet)[1]
+    scale = 10 ** channel["decimals"]
+    finest = max(abs(round(truth * scale) / scale - round(truth, 6)) for truth in truths.values())
+    if round(finest, 6) > channel["accuracy"]:
+        assert remedy == f"no table can meet that with decimals set to {channel['decimals']}"
+        return None
+    needs, has = map(int, re.fullmatch(r"needs (\d+) entries, and has (\d+)", remedy).groups())
+    assert needs > has == entries
+    return needs
+
+
 def audit_car(name, car, printed):
     """Checks one car's files, and returns whether each of its channels misses."""
     tables = read_rows(f"out/{name}.tables.csv")
@@ -168,7 +181,7 @@ def audit_car(name, car, printed):
     sheet_rows = {cells[0]: dict(zip(header, cells)) for cells in lines}
     assert len(tables) <= car["logger"]["table_entries"]
 
-    misses = []
+    misses, wanted, is_short = [], 0, False
     for channel in car["channels"]:
         key = channel["name"]
         rows = [row for row in tables if row["channel"] == key]
@@ -190,6 +203,12 @@ def audit_car(name, car, printed):
         assert sheet_rows[key]["result"] == ("MISS" if is_miss else "ok"), key
         assert (f"MISS {key}:" in sheet) == (f"MISS {key}:" in printed) == is_miss, key
         misses.append(is_miss)
+        needs = audit_remedy(channel, truths, len(rows), sheet) if is_miss else len(rows)
+        wanted += needs or 2
+        is_short |= is_miss and needs is not None
+
+    # Nothing goes short if the logger has room for all that the sheet asks for.
+    assert not is_short or wanted > car["logger"]["table_entries"], name
     return misses
 
 
@@ -245,6 +264,7 @@ def main():
     assert (run.returncode, run.stderr) == (1, ""), run
     misses = [miss for name, car in cars.items() for miss in audit_car(name, car, run.stdout)]
     assert True in misses and False in misses
+    assert "; needs" in run.stdout and "; no table" in run.stdout
 
 
 main()
