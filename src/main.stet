@@ -20,6 +20,19 @@ table Outcome | exit_code: u8 {
 }
 
 fn main() -> u8 {
+  // Nothing is written until every car has been planned, and then it's those plans.
+  claim before save_cars(_, saved) {
+    any team.plan_cars(_) returned cars { identical(saved, cars) }
+  }
+
+  claim never uses files except [team.plan_cars, save_cars]
+
+  // Apart from --help, 0 and 1 mean that the cars were saved, and say whether any channel misses.
+  claim if result <= 1 {
+    team.plan_cars never called
+      or any save_cars(_, saved) returned _ { (result == 0) == all_within_accuracy(saved) }
+  }
+
   options = cli.read<Options>("caltables") catch e { return cli.report(e) }
 
   // Every car is planned before any is saved, so a mistake in the input changes no file.
@@ -32,6 +45,14 @@ fn main() -> u8 {
   summary = cars.map(each => report.summary(each.name, each.plan)).join("")
   io.write_stdout(summary) catch e { return give_up(:not_written, e.unquoted()) }
   outcome_of(cars).exit_code
+}
+
+spec fn all_within_accuracy(cars: [PlannedCar]) -> Bool {
+  every each in cars {
+    every planned in each.plan.channels {
+      planned.share.calibration.worst.error <= planned.channel.accuracy.units
+    }
+  }
 }
 
 fn outcome_of(cars: [PlannedCar]) -> Outcome {

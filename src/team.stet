@@ -33,6 +33,23 @@ pub fn plan_cars(team: Path) -> List<PlannedCar> {
 }
 
 fn plan_car(team: Path, file: Str) -> Plan {
+  // The plan is for the car that was read, and each channel has the sensor that it names.
+  claim if succeeds {
+    any car.parse(_) returned described {
+      identical(result.logger, described.logger)
+        and result.channels.size == described.channels.size
+        and every i, each in result.channels { identical(each.channel, described.channels[i]) }
+    }
+  }
+
+  claim if succeeds {
+    every each in result.channels {
+      any read_sensor(_, name) returned sensor {
+        name == each.channel.sensor and identical(sensor, each.sensor)
+      }
+    }
+  }
+
   {
     described = car.parse(io.read_text("{team}/cars/{file}"))
     described.plan(described.channels.map(channel => read_sensor(team, channel.sensor)))
