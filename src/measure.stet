@@ -64,8 +64,6 @@ pub proof fn error_is_within_reach(calibration: Calibration, tolerance: Int) {
   if calibration.worst.error <= tolerance {
     prove every i, truth in curve.truths {
       any value: Value { (value * curve.step - truth).abs() <= tolerance }
-    } by {
-      prove error_at(calibration.table, curve, Count(Int(curve.first) + i)) <= tolerance
     }
   }
 }

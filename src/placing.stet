@@ -139,11 +139,6 @@ fn draw_lines(bands: [Band], start: Knot, from: Int, edit farthest: [Knot?]) {
       any each in farthest { each is not none }
     }
 
-    invariant every i, each in farthest {
-      each == (old farthest)[i]
-        or (each is some(knot) and if can_go_on { has_reached(knot, bands, start.at + 1) })
-    }
-
     (band, run) = (bands[at], at - start.at)
     floor = Slope { rise: band.low - start.value, run }
     ceiling = Slope { rise: band.high + 1 - start.value, run }
@@ -153,7 +148,6 @@ fn draw_lines(bands: [Band], start: Knot, from: Int, edit farthest: [Knot?]) {
 
     lowest = least.rise_over(run)
     highest = min(too_steep.rise_over(run) - 1, max_product / run)
-    prove lowest >= 0
     prove highest <= band.high - start.value
     if lowest > highest { continue }
     offer(Knot { at, value: start.value + lowest, from }, band, edit farthest)

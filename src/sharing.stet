@@ -90,6 +90,8 @@ fn least_share(demand: Demand) -> Share {
 
   accuracy = demand.accuracy
   fallback = blank(demand.curve)
+
+  // Capping the tolerance can't put it out of reach, since the fallback reaches its own error.
   proof measure.error_is_within_reach(fallback, fallback.worst.error)
   tolerance = Size(min(accuracy.units, fallback.worst.error))
   match attempt(demand.curve, tolerance, max_entries: demand.curve.truths.size) {

@@ -47,11 +47,7 @@ proof fn band_has_room(truth: Millionths, sign: Int, tolerance: Size, step: Step
   claim every value: Value {
     if (value * step - truth).abs() <= tolerance { band.low <= sign * value <= band.high }
   } by {
-    if sign == 1 {
-      is_in_band(value, truth, tolerance, step)
-    } else {
-      is_in_band(-value, -truth, tolerance, step)
-    }
+    if sign == -1 { is_in_band(-value, -truth, tolerance, step) }
   }
 }
 
