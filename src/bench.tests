@@ -15,6 +15,18 @@ test "repeats of a value are averaged" {
   expect bench.value_at(9.5) is none
 }
 
+test "every repeat counts equally, wherever its row is" {
+  bench = parse("bar,ohms\n0,9\n10,184\n0,12\n10,178\n0,9\n10,178\n")
+  expect bench.gives(10.0, 0.0) and bench.gives(180.0, 10.0)
+  expect bench.value_at(each(9.99, 180.01)) is none
+}
+
+test "rounding doesn't carry an average onto the next value's signal" {
+  signal = each(0.1, 0.7, 1.3, 4.9)
+  repeats = "0,{signal}\n".repeat(each(2..16))
+  expect parse("bar,volts\n{repeats}1,{F64.from_bits(signal.bits() + 1)}\n").gives(signal, 0.0)
+}
+
 test "two measurements pin down an ideal thermistor, in any unit" {
   (unit, scale, zero) = each(("K", 1.0, 0.0), ("degC", 1.0, -273.15), ("degF", 1.8, -459.67))
   var text = "{unit},ntc_ohms\n"
@@ -46,7 +58,9 @@ test "a bad row is named by its line" {
 
 test "measurements that can't be real are refused" {
   expect parse("bar,ohms\n0,-1") fails Problem.impossible_row(2)
-  expect parse("degC,ntc_ohms\n{each("20,0", "-273.15,5")}") fails Problem.impossible_row(2)
+  expect parse("degC,ntc_ohms\n{each("20,0", "-273.15,5", "-300,5")}") fails Problem.impossible_row(
+    2
+  )
   expect parse("bar,volts\n{each("", "1,1", "1,1\n1,2")}") fails Problem.too_few_values
 }
 

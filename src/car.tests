@@ -30,6 +30,7 @@ test "a field that's wrong is named" {
     (`"accuracy": 0.2`, `"accuracy": 0`, "channels[0].accuracy"),
     (`"accuracy": 0.2`, `"accuracy": 0.0000015`, "channels[0].accuracy"),
     (`"name": "fuel"`, `"name": "fu\nel"`, "channels[1].name"),
+    (`"name": "fuel"`, `"name": " "`, "channels[1].name"),
   )
   _ = parse(sample.replace(good, bad)) catch json.Error(e) {
     expect e.path == path
@@ -37,6 +38,18 @@ test "a field that's wrong is named" {
   }
 
   panic("{bad} was accepted")
+}
+
+test "a misspelled field is refused, even where the right one has a default" {
+  wired = sample.replace(`"direct"`, `"amplifier", "gain": 1, "offset_volts": 0.1`)
+  expect parse(wired) succeeds
+  expect parse(wired.replace("offset_volts", "offset")) fails json.Error { .. }
+}
+
+test "a name may not be repeated, however far apart its channels are" {
+  third =
+    `{"name": "oil", "sensor": "p", "circuit": {"type": "direct"}, "decimals": 0, "accuracy": 1}`
+  expect parse(sample.replace("0.001}", "0.001}, {third}")) fails Problem.repeated_name("oil")
 }
 
 test "a car that can't be planned is refused" {

@@ -5,6 +5,7 @@ fn signal(circuit: Str, volts: F64) -> F64? {
 test "a pull-up or a pull-down divides the supply with the sensor and its leads" {
   up = `{"type": "pull_up", "ohms": 1000, "supply_volts": 5, "lead_ohms": 2}`
   expect signal(up, 1.0) == 248.0
+  expect signal(up, 0.0) == -2.0
   expect signal(up, each(5.0, 6.0)) is none
 
   down = `{"type": "pull_down", "ohms": 1000, "supply_volts": 5}`

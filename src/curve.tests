@@ -62,6 +62,11 @@ test "the converter's end counts are left out" {
   expect (high.first, high.last(), high.is_clipped) == (1000, 4094, true)
 }
 
+test "a range that stops one count short of the converter's ends isn't cut" {
+  curve = direct("0,0.001\n10,4.094")
+  expect (curve.first, curve.last(), curve.is_clipped) == (1, 4094, false)
+}
+
 test "a thermistor under a pull-up reads its bench value where it equals the resistor" {
   sensor = bench.parse("degC,ntc_ohms\n0,9000\n50,1000\n100,200")
   wiring = Circuit.pull_up(Bias { ohms: 1000.0, supply_volts: 4.096 })

@@ -41,6 +41,9 @@ test "each end has a parabola's own slope, however its points are spaced" {
 test "there's nothing beyond the ends" {
   spline = spline_of([1.0, 2.0, 3.0], x => x)
   expect spline.at(each(0.999_999, 3.000_001, F64.infinity(), F64.nan())) is none
+
+  tiny = spline_of([1e-13, 2e-13], x => x)
+  expect tiny.at(each(0.9e-13, 2.1e-13)) is none
 }
 
 // Points that go one way, unevenly. Each step is a run and a rise.
