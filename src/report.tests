@@ -61,3 +61,14 @@ test "the error sheet names each miss with its cause, and each range that was cu
 
     """
 }
+
+test "every range that was cut has a note, with its ends rounded to the channel's decimals" {
+  sensor = bench.parse("bar,volts\n-2.66,0\n13.34,16")
+  sheet = error_sheet("blue", car.parse(description).plan([sensor, sensor, sensor]))
+  cut = "was measured to an end of the logger's input or beyond, so its range is cut to"
+  expect sheet.lines().last_items(3) == [
+    "Note: oil, main {cut} -1.7 to 11.3 bar.",
+    "Note: air {cut} -2 to 11 bar.",
+    "Note: fuel {cut} -2 to 11 bar.",
+  ]
+}

@@ -44,6 +44,12 @@ test "a channel with only two entries still gets close to the best line" {
   expect share.calibration.worst.error < 7_000_000  // The best is 6.25, and the chord 12.5.
 }
 
+test "a channel is improved until it couldn't lose a 500th of its error" {
+  share = share_out([demand(each(Shape.all), 0.1)], each(2, 3, 5))[0]
+  (curve, error) = (share.calibration.curve, share.calibration.worst.error)
+  expect placing.place(curve, Size(error - error.ceil_div(500)), share.entries()) is none
+}
+
 test "an error that equals the accuracy meets it" {
   curve = curve_of(3, _ => 0.04)
   expect not share_out([Demand { curve, accuracy: 0.04 }], 2)[0].misses()

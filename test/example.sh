@@ -12,3 +12,11 @@ END
 [ "$(wc -l < tables/car-7.tables.csv)" -eq 65 ]
 [ "$(wc -l < tables/car-7.faults.csv)" -eq 6 ]
 [ "$(grep -c ' ok$' tables/car-7.errors.txt)" -eq 5 ]
+
+# The summary is what names a miss, so losing it isn't a success.
+if [ -w /dev/full ]; then
+  status=0
+  "$PROGRAM" "$(dirname "$0")/../example" tables > /dev/full 2> complaint || status=$?
+  [ "$status" -eq 3 ]
+  grep -q '^caltables: ' complaint
+fi
