@@ -12,6 +12,8 @@ pub data BadInput { file: Text, reason: Text }
 
 // Returns the cars in order of name.
 pub fn plan_cars(team: Path) -> List<PlannedCar> {
+  claim never uses files except [files.read]
+
   files = io.list_names("{team}/cars") catch e {
     fail BadInput { file: "cars", reason: "{e.reason}" }
   }
