@@ -18,6 +18,8 @@
 4. Every channel that misses its accuracy is named, and no other is.
 5. A car's tables never take more entries than its logger has.
 6. No channel goes short of entries if the logger has enough for what they all need.
+7. A table never changes direction.
+8. The sheet says that no table can meet an accuracy only if that's so.
 
 ## Other rules
 - Count n stands for n × `reference_volts` / 2^`adc_bits`. A converter has 2 to 16 bits.
@@ -30,8 +32,7 @@
   of wildly different sizes, such as 4 beside 1e14.
 - A bench range that reaches an end of the converter's is cut there. The sheet notes it, and it isn't
   a miss.
-- Entries may sit off the curve, even at its ends, where that lowers the worst error. A table never
-  changes direction.
+- Entries may sit off the curve, even at its ends, where that lowers the worst error.
 - Every channel gets at least two entries, and a logger with fewer than that is refused. Between
   channels that need equally many, the one that's listed later goes short.
 - Spare entries go to whichever channel has the most error for its accuracy. Those that would help
