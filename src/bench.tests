@@ -21,6 +21,15 @@ test "every repeat counts equally, wherever its row is" {
   expect bench.value_at(each(9.99, 180.01)) is none
 }
 
+test "a sweep back down that just misses the same values leaves a straight sensor straight" {
+  // The sensor gives 2.5 bar a volt, and no row is as much as 0.01 bar off.
+  up = "0,0.5\n2.5,1.5\n5,2.5\n7.5,3.5\n10,4.5\n"
+  down = "7.501,3.504\n5.001,2.504\n2.501,1.504\n"
+  bench = parse("bar,volts\n{up}{down}")
+  volts = 0.5 + F64(each(0..=16)) / 4.0
+  expect bench.value_at(volts) is some(bar) and (bar - 2.5 * (volts - 0.5)).abs() < 0.01
+}
+
 test "rounding doesn't carry an average onto the next value's signal" {
   signal = each(0.1, 0.7, 1.3, 4.9)
   repeats = "0,{signal}\n".repeat(each(2..16))
