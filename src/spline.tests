@@ -116,3 +116,28 @@ test "the curve is the textbook's, between any points" (steps: List<(u8, u8)>, f
     }
   }
 }
+
+// Each step is the next gap's size, from 1 down to about a millionth, and that point's noise.
+type NoisySteps = List<(u8, i8)> where it.size <= 12
+
+test "points that are near a line give a curve that's near it, however they're spaced" (
+  steps: NoisySteps,
+  falls: Bool,
+) {
+  (sign, most_noise) = (if falls { -1.0 } else { 1.0 }, 0.001)
+  var points: List<Point> = [Point { x: 0.0, y: 0.0 }, Point { x: 1.0, y: sign }]
+  for (gap, noise) in steps {
+    last = points[points.size - 1]
+    x = last.x + (0.5).powi(Int(gap) % 21)
+    y = sign * x + most_noise * F64(noise) / 128.0
+    if sign * y > sign * last.y { points.push(Point { x, y }) }  // A bench refuses any other.
+  }
+
+  spline = Spline.through(points)
+  for i in 1..points.size {
+    for tenth in 0..=10 {
+      x = points[i - 1].x + (points[i].x - points[i - 1].x) * F64(tenth) / 10.0
+      expect spline.is_near(x, sign * x, 10.0 * most_noise)
+    }
+  }
+}
