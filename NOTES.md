@@ -26,6 +26,8 @@
 - Values run from -32,767 to 32,767 steps. A channel that goes beyond is refused, and not rescaled.
 - An accuracy has at most six decimal places, and an error that equals it meets it.
 - The curve is a monotone cubic through the measurements, drawn as 1/T against ln R for `ntc_ohms`.
+  Its bend between two measurements ignores any others within a 16th of that gap, since the slope to
+  those is mostly noise. If that leaves no others, it's straight there.
 - Repeated measurements of one value are averaged, on those axes. A signal that stalls or turns back
   from one value to the next is refused, even if only one repeat does.
 - A channel is refused if floating point makes its curve change direction, which takes measurements

@@ -96,7 +96,9 @@ test "a channel that can't be read is refused" {
 
 test "a curve that rounding has made ragged is refused" {
   converter = Converter { bits: 8, reference_volts: 5.0 }
-  sensor = bench.parse("bar,volts\n-3e14,-1e14\n4,4\n4.5,5")
+
+  // The curve is nearly level, and just where rounding decides between two millionths.
+  sensor = bench.parse("bar,volts\n-9e8,-9e8\n4.0000005,6\n5,9e8")
   expect combine(sensor, :direct, converter, 2) fails Problem.turns_back
 }
 

@@ -3,15 +3,19 @@
 
 pub data Point { x: F64, y: F64 }
 
-pub type Spline { points: List<Point>, slopes: List<F64> }
-  claim @points.size >= 2 and @slopes.size == @points.size
+// The curve's slope at each end of the interval between two neighboring points.
+data Slopes { left: F64, right: F64 }
+
+// slopes[i] is for the interval that starts at points[i].
+pub type Spline { points: List<Point>, slopes: List<Slopes> }
+  claim @points.size >= 2 and @slopes.size == @points.size - 1
 
 // The points have to be in order of x, and their y may rise or fall, but not do both.
 pub fn Spline.through(take points: List<Point>) -> Spline {
   require points.size >= 2
   require every i in 1..points.size { points[i - 1].x < points[i].x }
 
-  slopes = List.filled_by(points.size, i => slope_at(points, i))
+  slopes = List.filled_by(points.size - 1, i => slopes_after(points, i))
   Spline { points, slopes }
 }
 
@@ -44,31 +48,41 @@ pub fn Spline.at(self, x: F64) -> F64? {
   width = right.x - left.x
   t = (x - left.x) / width
 
-  rise = right.y - left.y
-  bend = (1.0 - t) * (@slopes[after - 1] * width - rise) - t * (@slopes[after] * width - rise)
+  (rise, slopes) = (right.y - left.y, @slopes[after - 1])
+  bend = (1.0 - t) * (slopes.left * width - rise) - t * (slopes.right * width - rise)
   left.y + t * rise + t * (1.0 - t) * bend
 }
 
-// The straight line between two neighboring points.
+// The straight line between two points.
 data Chord { width: F64, slope: F64 }
 
-fn chord_after(points: [Point], i: Int) -> Chord {
-  width = points[i + 1].x - points[i].x
-  Chord { width, slope: (points[i + 1].y - points[i].y) / width }
+fn Chord.new(left: Point, right: Point) -> Chord {
+  width = right.x - left.x
+  Chord { width, slope: (right.y - left.y) / width }
 }
 
-fn slope_at(points: [Point], i: Int) -> F64 {
-  last = points.size - 1
-  if last == 1 { return chord_after(points, 0).slope }
-  if i == 0 {
-    return end_slope(chord_after(points, 0), chord_after(points, 1))
-  }
+// An interval's bend comes from the nearest point on each side that's at least this share of its
+// width away. The slope to a closer one is mostly the bench's noise, which the bend would magnify.
+// A larger share would magnify it less, but would ignore points that were spaced out on purpose.
+const least_gap_share = 1.0 / 16.0
 
-  if i == last {
-    return end_slope(chord_after(points, last - 1), chord_after(points, last - 2))
-  }
+fn slopes_after(points: [Point], i: Int) -> Slopes {
+  (left, right) = (points[i], points[i + 1])
+  own = Chord(left, right)
+  least_gap = own.width * least_gap_share
+  earlier = points[..i].last_where(point => left.x - point.x >= least_gap)
+  later = points[i + 2..].first_where(point => point.x - right.x >= least_gap)
 
-  inner_slope(chord_after(points, i - 1), chord_after(points, i))
+  before = earlier.map(point => Chord(point, left))
+  after = later.map(point => Chord(right, point))
+  Slopes { left: slope_at(own, before, after), right: slope_at(own, after, before) }
+}
+
+// The slope at one end of `own`, given the chords that go on from that end and from the other.
+fn slope_at(own: Chord, this_side: Chord?, other_side: Chord?) -> F64 {
+  if this_side is some(next) { return inner_slope(own, next) }
+  if other_side is some(next) { return end_slope(own, next) }
+  own.slope
 }
 
 // A weighted harmonic mean, which is never steep enough to overshoot on either side.

@@ -23,8 +23,10 @@ test "unevenly spaced points give the slopes and values that were worked out by 
   // The chords are 1, 3 and 2 wide, and their slopes are 4, 1 and 1/2.
   points = [(0.0, 0.0), (1.0, 4.0), (4.0, 7.0), (6.0, 8.0)]
   spline = Spline.through(points[..].map(((x, y)) => Point { x, y }))
-  for i, slope in [19.0 / 4.0, 16.0 / 9.0, 15.0 / 23.0, 3.0 / 10.0] {
-    expect (spline.slopes[i] - slope).abs() < 1e-12
+  by_hand = [19.0 / 4.0, 16.0 / 9.0, 15.0 / 23.0, 3.0 / 10.0]
+  for i in 0..3 {
+    expect (spline.slopes[i].left - by_hand[i]).abs() < 1e-12
+    expect (spline.slopes[i].right - by_hand[i + 1]).abs() < 1e-12
   }
 
   // Halfway along, a cubic is above its chord by an eighth of its width times its loss of slope.
@@ -33,9 +35,16 @@ test "unevenly spaced points give the slopes and values that were worked out by 
   expect spline.is_near(5.0, 7.5 + 81.0 / 920.0, 1e-12)
 }
 
-test "each end has a parabola's own slope, however its points are spaced" {
+test "each end has a parabola's own slope, even between unevenly spaced points" {
   spline = spline_of([1.0, each(1.5, 3.0), each(3.5, 9.0), 10.0], x => x * x)
-  expect (spline.slopes[0] - 2.0).abs() < 1e-12 and (spline.slopes[3] - 20.0).abs() < 1e-12
+  expect (spline.slopes[0].left - 2.0).abs() < 1e-12
+  expect (spline.slopes[2].right - 20.0).abs() < 1e-12
+}
+
+test "a bend is still followed when every point has a near twin" {
+  spline = spline_of([1.0, 1.001, 2.0, 2.001, 3.0, 3.001, 4.0, 4.001], x => x * x)
+  x = each(1.25, 1.5, 2.5, 3.5, 3.75)
+  expect spline.is_near(x, x * x, 0.04)  // Chords are off by up to 0.25.
 }
 
 test "there's nothing beyond the ends" {
@@ -106,13 +115,22 @@ fn model_value(points: [Point], i: Int, t: F64) -> F64 {
     + (t * t * t - t * t) * width * model_slope(points, i + 1)
 }
 
-test "the curve is the textbook's, between any points" (steps: List<(u8, u8)>, falls: Bool) {
+test "each interval is the textbook's, without the points that crowd its ends" (
+  steps: List<(u8, u8)>,
+  falls: Bool,
+) {
   points = points_after(steps, if falls { -1.0 } else { 1.0 })
   spline = Spline.through(points)
   for i in 0..points.size - 1 {
+    (start, end) = (points[i].x, points[i + 1].x)
+    kept = points.filter(point => {
+      gap = max(start - point.x, point.x - end)
+      gap == 0.0 or 16.0 * gap >= end - start
+    })
+
     for t in [0.125, 0.5, 0.75] {
-      x = points[i].x + t * (points[i + 1].x - points[i].x)
-      expect spline.is_near(x, model_value(points, i, t), 1e-9)
+      y = model_value(kept, kept.count(point => point.x < start), t)
+      expect spline.is_near(start + t * (end - start), y, 1e-9)
     }
   }
 }
