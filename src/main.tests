@@ -93,6 +93,15 @@ test "a mistake in a sensor's file is named" with scenarios {
   })
 }
 
+test "a meter's overload code, or any row too large to compute with, is refused" with scenarios {
+  rows = each("0,4\n4,5\n20,9.9e37", "0,4\n4,5\n20,1E+9", "-3e14,-1e14\n4,4\n4.5,5")
+  with_teams(() => {
+    write_file("team/sensors/p.csv", "bar,volts\n{rows}\n")
+    expect run_command("team out").exit_code == 2
+    expect blue_files("out") == [none, none, none]
+  })
+}
+
 test "a team with no cars is refused" with scenarios {
   with_teams(() => {
     expect_refusal("team/sensors/ out", "team/sensors/cars: no such file or folder")
