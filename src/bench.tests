@@ -80,3 +80,28 @@ test "a signal that stalls or turns back is refused" {
   // The average of these repeats would be in order.
   expect parse("bar,volts\n0,1\n1,1.1\n1,3.1\n2,3\n3,4\n") fails Problem.out_of_order(4, 5)
 }
+
+// A number from 10 to about 1e42.
+fn far_number(digits: u8, power: u8) -> F64 {
+  (1.0 + F64(digits) / 28.4) * (10.0).powi(1 + Int(power) % 41)
+}
+
+test "however far off its rows are, a bench is either refused or right to a millionth" (
+  below: (u8, u8),
+  above: (u8, u8),
+  has_near_rows: Bool,
+) {
+  // The sensor gives 0.7 bar a volt.
+  (low, high) = (-far_number(below.0, below.1), far_number(above.0, above.1))
+  var text = "bar,volts\n"
+  for volts in if has_near_rows { [low, 4.0, 5.0, high][..] } else { [low, high][..] } {
+    text += "{0.7 * volts},{volts}\n"
+  }
+
+  bench = parse(text) catch _ {
+    expect max(-low, high) > 1e8  // A cold thermistor can have tens of megohms.
+    return
+  }
+
+  for volts in [0.1, 1.3, 4.7, 9.9] { expect bench.gives(volts, 0.7 * volts) }
+}
