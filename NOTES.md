@@ -30,8 +30,10 @@
   those is mostly noise. If that leaves no others, it's straight there.
 - Repeated measurements of one value are averaged, on those axes. A signal that stalls or turns back
   from one value to the next is refused, even if only one repeat does.
-- A channel is refused if floating point makes its curve change direction, which takes measurements
-  of wildly different sizes, such as 4 beside 1e14.
+- A bench row with a number of 1e9 or more, of either sign, is refused. That covers a meter's usual
+  overload codes. A smaller stand-in, such as 9999, is taken as a measurement if it's in order.
+- A channel is refused if floating point makes its curve change direction, which takes a nearly level
+  curve and measurements of wildly different sizes, such as 4 beside 9e8.
 - A bench range that reaches an end of the converter's is cut there. The sheet notes it, and it isn't
   a miss.
 - Entries may sit off the curve, even at its ends, where that lowers the worst error.

@@ -25,6 +25,7 @@ pub type Problem =
   | bad_header
   | bad_thermistor_unit
   | bad_row(line: Int)
+  | huge_row(line: Int)
   | impossible_row(line: Int)
   | too_few_values
   | out_of_order(line: Int, other_line: Int)
@@ -34,6 +35,7 @@ pub fn Problem.message(self) -> Text {
     :bad_header => "the first row must name a unit, and then ohms, ntc_ohms, volts or milliamps"
     :bad_thermistor_unit => "with ntc_ohms, the unit must be degC, degF or K"
     :bad_row(line) => "line {line}: expected two numbers"
+    :huge_row(line) => "line {line}: 1e9 or more is too large to use. Is it a meter's overload?"
     :impossible_row(line) => "line {line}: that resistance or temperature is impossible"
     :too_few_values => "measurements at two or more different values are needed"
     :out_of_order(line, other_line) =>
@@ -87,8 +89,12 @@ pub fn Bench.value_at(self, signal: F64) -> F64? {
   @axes.value_of(try @spline.at(@axes.x_of(signal)))
 }
 
+// Much past this size, floating point can't keep a curve right to a millionth. It's also where the
+// codes that meters log for an overload begin, such as 1E+9 and 9.9e37.
+type Measured = F64 where it.abs() < 1e9
+
 // One row of the file. x is its signal, on the spline's axis.
-data Measurement { line: Int, value: F64, x: F64 }
+data Measurement { line: Int, value: Measured, x: F64 }
 
 pub fn parse(text: Str) -> Bench {
   var reader = csv.reader(text, ',')
@@ -108,8 +114,8 @@ pub fn parse(text: Str) -> Bench {
 
 fn parse_row(cells: [Text], line: Int, signal: Signal, axes: Axes) -> Measurement {
   [first, second] = cells else fail Problem.bad_row(line)
-  value = parse_number(first) else fail Problem.bad_row(line)
-  measured = parse_number(second) else fail Problem.bad_row(line)
+  value = parse_number(first, line)
+  measured = parse_number(second, line)
 
   if signal.quantity is :resistance and measured < 0.0 { fail Problem.impossible_row(line) }
   if axes is :thermistor(zero) and (measured == 0.0 or value <= zero) {
@@ -119,9 +125,10 @@ fn parse_row(cells: [Text], line: Int, signal: Signal, axes: Axes) -> Measuremen
   Measurement { line, value, x: axes.x_of(measured) }
 }
 
-fn parse_number(cell: Str) -> F64? {
-  number = try cell.trim().to_float()
-  if number.is_finite() { number } else { none }
+fn parse_number(cell: Str, line: Int) -> Measured {
+  number = cell.trim().to_float() else fail Problem.bad_row(line)
+  if not number.is_finite() { fail Problem.bad_row(line) }
+  Measured.of(number) else fail Problem.huge_row(line)
 }
 
 // Returns a point for each value that was measured, in order of x. Repeats are averaged.

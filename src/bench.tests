@@ -65,6 +65,11 @@ test "a bad row is named by its line" {
   expect parse("bar,volts\n0,0\n\n{row}\n") fails Problem.bad_row(4)
 }
 
+test "a number of 1e9 or more is refused, with either sign and in either column" {
+  huge = each("", "-") + each("1e9", "1e13", "9.9e37", "1.7e308")
+  expect parse("bar,volts\n0,0\n{each("{huge},1", "1,{huge}")}") fails Problem.huge_row(3)
+}
+
 test "measurements that can't be real are refused" {
   expect parse("bar,ohms\n0,-1") fails Problem.impossible_row(2)
   expect parse("degC,ntc_ohms\n{each("20,0", "-273.15,5", "-300,5")}") fails Problem.impossible_row(

@@ -122,7 +122,7 @@ pub fn combine(sensor: Bench, wiring: Circuit, converter: Converter, decimals: D
 
   if truths.size < 2 { fail Problem.too_few_counts }
 
-  // The spline goes one way, but floating point may not, beside a measurement as large as 1e14.
+  // The spline goes one way, but floating point may not, where it's nearly level beside a huge row.
   if not (truths.is_sorted() or truths.reversed().is_sorted()) { fail Problem.turns_back }
 
   is_clipped = [0, top].any(end => value_at(sensor, wiring, converter.volts_at(end)) is not none)

@@ -94,11 +94,11 @@ test "a mistake in a sensor's file is named" with scenarios {
 }
 
 test "a meter's overload code, or any row too large to compute with, is refused" with scenarios {
-  rows = each("0,4\n4,5\n20,9.9e37", "0,4\n4,5\n20,1E+9", "-3e14,-1e14\n4,4\n4.5,5")
+  rows = each("0,4\n4,5\n20,9.9e37", "0,4\n4,5\n20,1E+9", "4,4\n4.5,5\n-3e14,-1e14")
   with_teams(() => {
     write_file("team/sensors/p.csv", "bar,volts\n{rows}\n")
-    expect run_command("team out").exit_code == 2
-    expect blue_files("out") == [none, none, none]
+    reason = "line 4: 1e9 or more is too large to use. Is it a meter's overload?"
+    expect_refusal("team out", "team/sensors/p.csv: {reason}")
   })
 }
 

@@ -55,6 +55,12 @@ test "there's nothing beyond the ends" {
   expect tiny.at(each(0.9e-13, 2.1e-13)) is none
 }
 
+test "a point that's far away doesn't stretch the other end" {
+  far = each(1e9, 1e13, 9.9e37)
+  expect spline_of([1.0, far], x => x).at(0.999) is none
+  expect spline_of([-far, 1.0], x => x).at(1.001) is none
+}
+
 // Points that go one way, unevenly. Each step is a run and a rise.
 fn points_after(steps: [(u8, u8)], sign: F64) -> List<Point> {
   var points: List<Point> = [Point { x: 0.0, y: 0.0 }, Point { x: 1.0, y: sign }]
