@@ -56,6 +56,16 @@ test "a miss in any car is named, exits with 1, and still gets its files" with s
   })
 }
 
+test "a car whose name has a dot doesn't overwrite another's files" with scenarios {
+  with_teams(() => {
+    expect run_command("team alone").exit_code == 0
+    write_file("team/cars/blue.wet.json", blue.replace("oil", "fuel"))
+    expect run_command("team out").exit_code == 0
+    expect blue_files("out") == blue_files("alone")
+    expect read_file("out/blue.wet.faults.csv") == "channel,fault_below,fault_above\nfuel,4,6\n"
+  })
+}
+
 fn expect_refusal(arguments: Str, message: Str) {
   expect run_command(arguments) == CommandResult { exit_code: 2, stderr: "caltables: {message}\n" }
   expect blue_files("out") == [none, none, none]
