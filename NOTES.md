@@ -6,7 +6,16 @@
   rounding toward zero, as in C. If yours rounds another way, the reported errors don't hold for it.
 - **Who goes short when the entries run out?** We meet as many accuracies as we can, so the channel
   that needs the most entries goes short first, and may be left with only two. The other choice is
-  to let every channel miss by the same factor.
+  to let every channel miss by the same factor. A channel whose accuracy no table can meet is only
+  sure of two entries as well, but it may also take most of the spare ones from one that went short.
+- **Should the curve go through every measurement?** Ours does, so noise is followed, and two close
+  rows that noise has put out of order are refused. A best fit would take a noisy log as it is, but
+  someone would have to say how much smoothing is right.
+- **Should a wide gap between measurements count against the accuracy?** It doesn't, and the sheet
+  doesn't warn of one. A Pt200 measured at just 0, 25 and 1000 degC is 41 degC off, and still "ok".
+- **Is one entry too many acceptable?** The search is quick but not exhaustive. In about one trial in
+  25 it asked for more entries than the best table has, nearly always one more. So with no entry to
+  spare, a channel can narrowly miss where some table wouldn't. An exhaustive search is far slower.
 - **Are the converter's lowest and highest counts readings?** We make them faults even if the bench
   covers them, since a broken or shorted wire gives the same count.
 
@@ -45,5 +54,6 @@
 - A car needs at least one channel, and its channels need different names. Unknown fields are refused.
 - Only the first mistake in the input is reported. Sensors that no car uses aren't read, and nor are
   files in cars/ that are hidden or don't end in .json.
+- A link that leads out of the team's folder isn't followed, so sensors/ can't link to a shared one.
 - A car's error sheet is written last, so if it's missing, run the command again. Files of cars that
   have since been removed are left where they are.
