@@ -1,5 +1,6 @@
 // A sensor's bench measurements, and the smooth law that they give from its signal to a value.
 import csv
+import ./gaps { BenchValue }
 import ./spline { Point, Spline }
 
 pub type Quantity = resistance | voltage | current
@@ -19,7 +20,13 @@ fn is_label(text: Str) -> Bool {
   not text.is_blank() and not text.chars.any(char => char.is_unsafe_to_print())
 }
 
-pub type Bench { pub readonly unit: Label, pub readonly signal: Signal, axes: Axes, spline: Spline }
+pub type Bench {
+  pub readonly unit: Label,
+  pub readonly signal: Signal,
+  pub readonly values: List<BenchValue>,  // One for each row.
+  axes: Axes,
+  spline: Spline,
+}
 
 pub type Problem =
   | bad_header
@@ -93,6 +100,10 @@ pub fn Bench.value_at(self, signal: F64) -> F64? {
 // codes that meters log for an overload begin, such as 1E+9 and 9.9e37.
 type Measured = F64 where it.abs() < 1e9
 
+fn to_millionths(value: Measured) -> BenchValue {
+  BenchValue((value * 1e6).round().to_int() else panic("a measurement is under 1e9"))
+}
+
 // One row of the file. x is its signal, on the spline's axis.
 data Measurement { line: Int, value: Measured, x: F64 }
 
@@ -109,7 +120,8 @@ pub fn parse(text: Str) -> Bench {
     measurements.push(parse_row(reader.row, reader.line, signal, axes))
   }
 
-  Bench { unit, signal, axes, spline: Spline.through(points_of(measurements, axes)) }
+  values = measurements.map(each => to_millionths(each.value))
+  Bench { unit, signal, values, axes, spline: Spline.through(points_of(measurements, axes)) }
 }
 
 fn parse_row(cells: [Text], line: Int, signal: Signal, axes: Axes) -> Measurement {
