@@ -3,6 +3,7 @@ import json { Json }
 import ./bench { Bench, Label }
 import ./circuit { Circuit, Positive }
 import ./curve { Bits, Converter, Decimals }
+import ./gaps { Gap }
 import ./logger { Count }
 import ./measure { Calibration }
 import ./sharing { Accuracy, Demand, Share }
@@ -52,10 +53,17 @@ pub fn parse(text: Str) -> Car {
 }
 
 // The measurements are only kept for claims, which say how they bear on the rest.
-pub data PlannedChannel { channel: Channel, sensor: ProofOnly<Bench>, unit: Label, share: Share }
+pub data PlannedChannel {
+  channel: Channel,
+  sensor: ProofOnly<Bench>,
+  unit: Label,
+  wide_gap: Gap?,
+  share: Share,
+}
 
 fn PlannedChannel.new(take channel: Channel, sensor: Bench, take share: Share) -> PlannedChannel {
-  PlannedChannel { channel, sensor: proof_only(sensor), unit: sensor.unit, share }
+  wide_gap = gaps.find_wide(sensor.values)
+  PlannedChannel { channel, sensor: proof_only(sensor), unit: sensor.unit, wide_gap, share }
 }
 
 pub type Plan { pub readonly logger: Logger, pub readonly channels: List<PlannedChannel> }
@@ -76,9 +84,16 @@ pub type Plan { pub readonly logger: Logger, pub readonly channels: List<Planned
     }
   }
 
+  // A channel is marked with a gap just when that's a wide one in its own sensor's bench.
+  claim every each in @channels {
+    every gap: Gap {
+      (each.wide_gap == gap) == gaps.is_wide(gap, each.sensor.values)
+    }
+  }
+
 // Whether a channel's curve and unit come from its sensor, its circuit and its car's converter.
 spec fn has_its_own_curve(planned: PlannedChannel, logger: Logger) -> Bool {
-  PlannedChannel { channel, sensor, unit, share } = planned
+  PlannedChannel { channel, sensor, unit, share, .. } = planned
   unit == sensor.unit
     and curve.is_curve_of(share.calibration.curve, sensor, channel.circuit, converter_of(logger))
 }
@@ -138,6 +153,10 @@ pub fn Car.plan(self, sensors: [Bench]) -> Plan {
 }
 
 fn Channel.demand(self, sensor: Bench, logger: Logger) -> Demand {
+  claim if succeeds {
+    result.accuracy == @accuracy and result.curve.step == curve.step_of(@decimals)
+  }
+
   converter = Converter { bits: logger.adc_bits, reference_volts: logger.reference_volts }
   combined = curve.combine(sensor, @circuit, converter, @decimals) catch problem {
     fail Problem.in_channel(@name, problem)

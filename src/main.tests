@@ -29,7 +29,8 @@ fn blue_files(out: Str) -> List<Text?> {
   ["tables.csv", "faults.csv", "errors.txt"][..].map(kind => read_file("{out}/blue.{kind}"))
 }
 
-const blue_summary = "blue: 1 of 1 channels within accuracy, 3 of 3 entries used\n"
+const oil_gap = "  GAP oil: nothing measured from 4 to 20 bar\n"
+const blue_summary = "blue: 1 of 1 channels within accuracy, 3 of 3 entries used\n{oil_gap}"
 
 test "a car gets its three files, and other files in cars are passed over" with scenarios {
   with_teams(() => {
@@ -50,6 +51,7 @@ test "a miss in any car is named, exits with 1, and still gets its files" with s
     write_file("team/cars/amber.json", blue.replace(": 3}", ": 2}"))
     stdout = "amber: 0 of 1 channels within accuracy, 2 of 2 entries used\n"
       + "  MISS oil: off by up to 3.000000 bar, where 0.5 is allowed; needs 3 entries, and has 2\n"
+      + oil_gap
       + blue_summary
     expect run_command("team out") == CommandResult { exit_code: 1, stdout }
     expect read_file("out/amber.tables.csv") is not none
@@ -63,6 +65,79 @@ test "a car whose name has a dot doesn't overwrite another's files" with scenari
     expect run_command("team out").exit_code == 0
     expect blue_files("out") == blue_files("alone")
     expect read_file("out/blue.wet.faults.csv") == "channel,fault_below,fault_above\nfuel,4,6\n"
+  })
+}
+
+fn channel_json(name: Str, sensor: Str, decimals: Int, accuracy: F64) -> Text {
+  `{"circuit": {"type": "direct"}, `
+    + "\"name\": \"{name}\", \"sensor\": \"{sensor}\", "
+    + "\"decimals\": {decimals}, \"accuracy\": {accuracy}}"
+}
+
+// A count is a volt here too.
+fn write_car(name: Str, entries: Int, channels: [Text]) {
+  logger = `{"adc_bits": 3, "reference_volts": 8, "table_entries": ` + "{entries}}"
+  description = "\{\"logger\": {logger}, \"channels\": [{channels.join(", ")}]}"
+  write_file("team/cars/{name}.json", description)
+}
+
+test "a wide gap is named on the terminal and on the sheet, and isn't a miss" with scenarios {
+  description = `
+    {
+      "logger": {"adc_bits": 12, "reference_volts": 5, "table_entries": 16},
+      "channels": [
+        {"name": "exhaust", "sensor": "pt", "decimals": 0, "accuracy": 5,
+          "circuit": {"type": "pull_up", "ohms": 1000, "supply_volts": 5}}
+      ]
+    }
+    `
+  with_teams(() => {
+    write_file("team/sensors/pt.csv", "degC,ohms\n0,200.0\n25,219.1\n1000,848.7\n")
+    write_file("team/cars/blue.json", description)
+    stdout = "blue: 1 of 1 channels within accuracy, 16 of 16 entries used\n"
+      + "  GAP exhaust: nothing measured from 25 to 1000 degC\n"
+    expect run_command("team out") == CommandResult { stdout }
+    expect read_file("out/blue.errors.txt") is some(sheet) and sheet.starts_with("{stdout}\n")
+  })
+}
+
+test "a bench of two values, or with a gap of exactly 55%, isn't named" with scenarios {
+  with_teams(() => {
+    write_file("team/sensors/ends.csv", "bar,volts\n0,1\n10,6\n0,1\n")
+    write_file("team/sensors/edge.csv", "bar,volts\n0,1\n5.5,3.75\n10,6\n")
+    write_file("team/sensors/over.csv", "bar,volts\n0,1\n5.6,3.8\n10,6\n")
+    write_car("blue", 6, [
+      channel_json("fuel", "ends", decimals: 1, accuracy: 0.1),
+      channel_json("oil", "edge", decimals: 1, accuracy: 0.1),
+      channel_json("water", "over", decimals: 1, accuracy: 0.1),
+    ])
+
+    stdout = "blue: 3 of 3 channels within accuracy, 6 of 6 entries used\n"
+      + "  GAP water: nothing measured from 0.0 to 5.6 bar\n"
+    expect run_command("team out") == CommandResult { stdout }
+  })
+}
+
+test "a car's gaps follow its misses, in the order of its channels" with scenarios {
+  with_teams(() => {
+    write_file("team/sensors/falls.csv", "bar,volts\n8,1\n6,2\n-2,6\n")
+    write_file("team/sensors/t.csv", "degC,volts\n0.4,1\n2.4,2\n4.4,3\n6.4,4\n8.4,5\n10.4,6\n")
+    write_car("red", 2, [channel_json("air", "t", decimals: 1, accuracy: 0.1)])
+    write_car("blue", 6, [
+      channel_json("oil", "falls", decimals: 2, accuracy: 0.1),
+      channel_json("air", "t", decimals: 0, accuracy: 0.1),
+      channel_json("fuel", "falls", decimals: 0, accuracy: 1.0),
+    ])
+
+    stdout = """
+      blue: 2 of 3 channels within accuracy, 6 of 6 entries used
+        MISS air: off by up to 0.400000 degC, where 0.1 is allowed; no table can meet that with decimals set to 0
+        GAP oil: nothing measured from -2.00 to 6.00 bar
+        GAP fuel: nothing measured from -2 to 6 bar
+      red: 1 of 1 channels within accuracy, 2 of 2 entries used
+
+      """
+    expect run_command("team out") == CommandResult { exit_code: 1, stdout }
   })
 }
 

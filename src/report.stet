@@ -3,7 +3,8 @@ import csv
 import decimal
 import unicode
 import ./car { Plan, PlannedChannel }
-import ./curve { Amount, Millionths }
+import ./curve { Amount }
+import ./gaps { Gap }
 
 pub fn tables(plan: Plan) -> Text {
   var out = csv.Writer.for_programs(',', line_ending: :lf)
@@ -40,12 +41,16 @@ pub fn error_sheet(car_name: Str, plan: Plan) -> Text {
   sheet
 }
 
-// A line for the car, and one for each channel that misses its accuracy.
+// A line for the car, one for each channel that misses its accuracy, and one for each with a gap.
 pub fn summary(car_name: Str, plan: Plan) -> Text {
   misses = plan.misses()
   var text = "{car_name}: {plan.channels.size - misses.size} of {plan.channels.size} channels "
   text += "within accuracy, {plan.entries_used()} of {plan.logger.table_entries} entries used\n"
   for each in misses { text += "  MISS {miss_text(each)}\n" }
+  for each in plan.channels {
+    if each.wide_gap is some(gap) { text += "  GAP {gap_text(gap, each)}\n" }
+  }
+
   text
 }
 
@@ -58,6 +63,11 @@ fn miss_text(planned: PlannedChannel) -> Text {
 
   error = "off by up to {worst_text(planned)} {unit}"
   "{channel.name}: {error}, where {accuracy_text(planned)} is allowed; {remedy}"
+}
+
+fn gap_text(gap: Gap, planned: PlannedChannel) -> Text {
+  (low, high) = (value_text(gap.low, planned), value_text(gap.high, planned))
+  "{planned.channel.name}: nothing measured from {low} to {high} {planned.unit}"
 }
 
 table Column | heading: Text | align: unicode.Align {
@@ -111,8 +121,8 @@ fn range_text(planned: PlannedChannel) -> Text {
   "{value_text(min(first, last), planned)} to {value_text(max(first, last), planned)}"
 }
 
-fn value_text(value: Millionths, planned: PlannedChannel) -> Text {
-  steps = value.mul_div(1, planned.share.calibration.curve.step, :half_even)
+fn value_text(millionths: Int, planned: PlannedChannel) -> Text {
+  steps = millionths.mul_div(1, planned.share.calibration.curve.step, :half_even)
     else panic("a quotient is no larger than the value")
   decimal.text(steps, planned.channel.decimals)
 }

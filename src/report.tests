@@ -51,6 +51,7 @@ test "the error sheet names each miss with its cause, and each range that was cu
     blue: 1 of 3 channels within accuracy, 6 of 6 entries used
       MISS air: off by up to 3.000000 degC, where 0.5 is allowed; needs 3 entries, and has 2
       MISS fuel: off by up to 0.666667 bar, where 0.1 is allowed; no table can meet that with decimals set to 0
+      GAP air: nothing measured from 4 to 20 degC
 
     channel    sensor    range        unit  counts  entries  accuracy  worst error  at count  result
     oil, main  straight  -0.5 to 1.5  bar   1 to 3        2      0.05     0.000000         1  ok
@@ -70,5 +71,15 @@ test "every range that was cut has a note, with its ends rounded to the channel'
     "Note: oil, main {cut} -1.7 to 11.3 bar.",
     "Note: air {cut} -2 to 11 bar.",
     "Note: fuel {cut} -2 to 11 bar.",
+  ]
+}
+
+test "a gap's ends are rounded as ranges are, and may be beyond what the logger holds" {
+  sensor = bench.parse("bar,volts\n-1.25,1\n-0.25,2\n900000.75,900003")
+  text = summary("blue", car.parse(description).plan([sensor, sensor, sensor]))
+  expect text.lines().last_items(3) == [
+    "  GAP oil, main: nothing measured from -0.2 to 900000.8 bar",
+    "  GAP air: nothing measured from 0 to 900001 bar",
+    "  GAP fuel: nothing measured from 0 to 900001 bar",
   ]
 }

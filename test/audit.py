@@ -171,6 +171,17 @@ def audit_remedy(channel, truths, entries, sheet):
     return needs
 
 
+def gap_lines(channel):
+    """Returns the line that a channel should get for each wide gap in its bench."""
+    header, measured, _ = SENSORS[channel["sensor"]]
+    places, unit = channel["decimals"], header.split(",")[0]
+    return [
+        f"  GAP {channel['name']}: nothing measured from {low:.{places}f} to {high:.{places}f} {unit}"
+        for low, high in zip(measured, measured[1:])
+        if len(measured) > 2 and high - low > 0.55 * (measured[-1] - measured[0])
+    ]
+
+
 def audit_car(name, car, printed):
     """Checks one car's files, and returns whether each of its channels misses."""
     tables = read_rows(f"out/{name}.tables.csv")
@@ -209,6 +220,10 @@ def audit_car(name, car, printed):
 
     # Nothing goes short if the logger has room for all that the sheet asks for.
     assert not is_short or wanted > car["logger"]["table_entries"], name
+
+    summary = sheet.split("\n\n")[0]
+    gaps = [line for channel in car["channels"] for line in gap_lines(channel)]
+    assert summary in printed and summary.splitlines()[1 + sum(misses) :] == gaps, name
     return misses
 
 
@@ -264,7 +279,7 @@ def main():
     assert (run.returncode, run.stderr) == (1, ""), run
     misses = [miss for name, car in cars.items() for miss in audit_car(name, car, run.stdout)]
     assert True in misses and False in misses
-    assert "; needs" in run.stdout and "; no table" in run.stdout
+    assert "; needs" in run.stdout and "; no table" in run.stdout and "  GAP " in run.stdout
 
 
 main()
