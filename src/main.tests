@@ -141,6 +141,42 @@ test "a car's gaps follow its misses, in the order of its channels" with scenari
   })
 }
 
+// No table can show air's 0.4 degC any closer than 0, and oil needs an entry at each of six counts.
+fn write_rivals(entries: Int, air_accuracy: F64) {
+  write_file("team/sensors/p.csv", "bar,volts\n0,1\n1,2\n3,3\n6,4\n10,5\n15,6\n")
+  write_file("team/sensors/t.csv", "degC,volts\n0.4,1\n2,2\n5,3\n9,4\n14,5\n20,6\n")
+  write_car("blue", entries, [
+    channel_json("air", "t", decimals: 0, accuracy: air_accuracy),
+    channel_json("oil", "p", decimals: 2, accuracy: 0.01),
+  ])
+}
+
+test "an impossible accuracy doesn't starve another channel, and is shown as asked" with scenarios {
+  asked = each(0.001, 0.3)
+  with_teams(() => {
+    write_rivals(entries: 6, air_accuracy: asked)
+    stdout = """
+      blue: 0 of 2 channels within accuracy, 6 of 6 entries used
+        MISS air: off by up to 2.000000 degC, where {asked} is allowed; no table can meet that with decimals set to 0
+        MISS oil: off by up to 0.250000 bar, where 0.01 is allowed; needs 6 entries, and has 4
+
+      """
+    expect run_command("team out") == CommandResult { exit_code: 1, stdout }
+  })
+}
+
+test "an impossible accuracy is still a miss when its error is under half a step" with scenarios {
+  with_teams(() => {
+    write_rivals(entries: 10, air_accuracy: 0.001)
+    stdout = """
+      blue: 1 of 2 channels within accuracy, 10 of 10 entries used
+        MISS air: off by up to 0.400000 degC, where 0.001 is allowed; no table can meet that with decimals set to 0
+
+      """
+    expect run_command("team out") == CommandResult { exit_code: 1, stdout }
+  })
+}
+
 fn expect_refusal(arguments: Str, message: Str) {
   expect run_command(arguments) == CommandResult { exit_code: 2, stderr: "caltables: {message}\n" }
   expect blue_files("out") == [none, none, none]
