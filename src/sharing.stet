@@ -49,6 +49,25 @@ pub fn share_out(demands: [Demand], budget: Int) -> List<Share> {
   shares
 }
 
+// Asking for more of what no table can give takes nothing from another channel.
+pub proof fn impossible_accuracies_are_alike(these: [Demand], those: [Demand], budget: Int) {
+  require these.size == those.size and budget >= 2 * these.size
+  require every i, demand in these { demand.curve.goes_one_way() and asks_alike(demand, those[i]) }
+  claim every i in 0..these.size {
+    share_out(these, budget)[i].calibration == share_out(those, budget)[i].calibration
+  }
+}
+
+// Whether these are the same demand, or differ only in accuracies that no table can meet.
+spec fn asks_alike(one: Demand, other: Demand) -> Bool {
+  one.curve == other.curve
+    and (one.accuracy == other.accuracy or (is_impossible(one) and is_impossible(other)))
+}
+
+spec fn is_impossible(demand: Demand) -> Bool {
+  not demand.curve.can_be_shown_within(demand.accuracy.units)
+}
+
 spec fn answers(share: Share, demand: Demand) -> Bool {
   share.calibration.curve == demand.curve and share.accuracy == demand.accuracy
 }

@@ -69,11 +69,14 @@ type Wish = (Shape, Hundredths)
 type Hundredths = Int where 1 <= it <= 300
 type Wishes = List<Wish> where it.size <= 5
 
-test "no other choice of channels would meet more accuracies" (wishes: Wishes, spare: u8) {
-  demands = wishes.map(((shape, hundredths)) => {
+fn demands_for(wishes: Wishes) -> List<Demand> {
+  wishes.map(((shape, hundredths)) => {
     Demand { curve: shape.curve(40), accuracy: Accuracy(Amount.units(hundredths * 10_000)) }
   })
+}
 
+test "no other choice of channels would meet more accuracies" (wishes: Wishes, spare: u8) {
+  demands = demands_for(wishes)
   budget = 2 * demands.size + Int(spare) % 32
   shares = share_out(demands, budget)
   expect entries_used(shares) <= budget
@@ -134,5 +137,24 @@ test "a channel that goes short has fewer entries than it's said to need, and th
 
   for i, share in share_out(demands, shares.sum(each => each.needs else 2)) {
     expect share.misses() == (shares[i].needs is none)
+  }
+}
+
+test "no table depends on which impossible accuracy is asked for" (
+  wishes: Wishes,
+  impossible: Wish,
+  place: u8,
+  spare: u8,
+) {
+  var demands = demands_for(wishes)
+  at = Int(place) % (demands.size + 1)
+  demands.insert(at, Demand { curve: impossible.0.curve(40), accuracy: 0.04 })
+  budget = 2 * demands.size + Int(spare) % 32
+  before = share_out(demands, budget)
+  expect before[at].needs is none
+
+  demands[at].accuracy = Accuracy(Amount.units(impossible.1 * 100))
+  for i, share in share_out(demands, budget) {
+    expect share.calibration.table == before[i].calibration.table
   }
 }
