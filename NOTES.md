@@ -11,6 +11,8 @@
 7. A table never changes direction.
 8. The sheet says that no table can meet an accuracy only if that's so.
 9. Every channel whose bench has a wide gap is named, and no other is.
+10. Changing a channel's accuracy from one that no table can meet to another such changes none of the
+    car's tables.
 
 ## Other rules
 - The logger has unsigned 16-bit counts and signed 16-bit values, and the arithmetic in README.md.
@@ -40,7 +42,8 @@
   goes short first, and may be left with two. Between equals, the one that's listed later goes short.
 - A channel whose accuracy no table can meet is a miss, and is only sure of two entries.
 - Spare entries go to whichever channel has the most error for its accuracy. Those that would help
-  no channel are left unused.
+  no channel are left unused. Here, an accuracy that no table can meet counts as half a step of the
+  channel's decimals, though its MISS line and the sheet show what was asked for.
 - "Needs N entries" is the fewest that the search found, which may be a little above the least. So
   with no entry to spare, a channel can narrowly miss where some table wouldn't.
 - A car needs at least one channel, and its channels need different names. Unknown fields are refused.

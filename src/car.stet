@@ -69,7 +69,7 @@ fn PlannedChannel.new(take channel: Channel, sensor: Bench, take share: Share) -
 pub type Plan { pub readonly logger: Logger, pub readonly channels: List<PlannedChannel> }
   claim sharing.total_entries(@channels.map(each => each.share)) <= @logger.table_entries
   claim every each in @channels {
-    each.share.accuracy == each.channel.accuracy
+    sharing.has_target_for(each.share, each.channel.accuracy)
       and each.share.calibration.curve.step == curve.step_of(each.channel.decimals)
   }
   claim every each in @channels { has_its_own_curve(each, @logger) }
@@ -172,6 +172,12 @@ pub fn Plan.misses(self) -> List<PlannedChannel> {
   claim identical(result, @channels.filter(each => {
     each.share.calibration.worst.error > each.channel.accuracy.units
   }))
+
+  prove every each in @channels {
+    each.share.misses() == (each.share.calibration.worst.error > each.channel.accuracy.units)
+  } by {
+    measure.error_is_within_reach(each.share.calibration, each.channel.accuracy.units)
+  }
 
   @channels.filter(each => each.share.misses())
 }

@@ -165,6 +165,18 @@ test "an impossible accuracy doesn't starve another channel, and is shown as ask
   })
 }
 
+test "changing one impossible accuracy to another leaves the car's tables alone" with scenarios {
+  entries = each(4..=12)
+  with_teams(() => {
+    for (out, air_accuracy) in [("before", 0.000_001), ("after", 0.399_999)] {
+      write_rivals(entries, air_accuracy)
+      expect run_command("team {out}").exit_code == 1
+    }
+
+    expect read_file("after/blue.tables.csv") == read_file("before/blue.tables.csv")
+  })
+}
+
 test "an impossible accuracy is still a miss when its error is under half a step" with scenarios {
   with_teams(() => {
     write_rivals(entries: 10, air_accuracy: 0.001)

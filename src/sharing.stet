@@ -11,13 +11,13 @@ pub data Demand { curve: Curve, accuracy: Accuracy }
 
 // What one channel was given.
 pub data Share {
-  accuracy: Accuracy,
+  target: Accuracy,  // The accuracy that was asked for, or half a step if no table can meet that.
   calibration: Calibration,
   needs: Size?,  // The fewest entries found that meet the accuracy, or none if no table does.
 }
 
 pub fn Share.entries(self) -> Size { @calibration.table.size() }
-pub fn Share.misses(self) -> Bool { @calibration.worst.error > @accuracy.units }
+pub fn Share.misses(self) -> Bool { @needs is none or @calibration.worst.error > @target.units }
 
 fn entries_used(shares: [Share]) -> Int { shares.sum(share => share.entries()) }
 
@@ -33,13 +33,13 @@ pub fn share_out(demands: [Demand], budget: Int) -> List<Share> {
   claim total_entries(result) <= budget
   claim result.size == demands.size
   claim every i, share in result { answers(share, demands[i]) }
-  claim every share in result {
-    are_true_needs(share.needs, share.calibration.curve, share.accuracy)
+  claim every i, share in result {
+    are_true_needs(share.needs, share.calibration.curve, demands[i].accuracy)
   }
 
   claim if total_needs(result) <= budget { all_met_that_can_be(result) }
 
-  var shares = demands.map(demand => least_share(demand))
+  var shares = least_shares(demands)
   spec least = shares
   proof sum_same(least, share => share.calibration.table.entries.size, share => share.needs else 2)
 
@@ -53,9 +53,20 @@ pub fn share_out(demands: [Demand], budget: Int) -> List<Share> {
 pub proof fn impossible_accuracies_are_alike(these: [Demand], those: [Demand], budget: Int) {
   require these.size == those.size and budget >= 2 * these.size
   require every i, demand in these { demand.curve.goes_one_way() and asks_alike(demand, those[i]) }
-  claim every i in 0..these.size {
-    share_out(these, budget)[i].calibration == share_out(those, budget)[i].calibration
+
+  // It's about runs that finish.
+  require every demand in these { least_share(demand) returns _ }
+  require every demand in those { least_share(demand) returns _ }
+  claim if share_out(these, budget) returns ours and share_out(those, budget) returns theirs {
+    ours == theirs
   }
+
+  prove every i in 0..these.size { identical(least_share(these[i]), least_share(those[i])) } by {
+    measure.error_is_within_reach(least_share(these[i]).calibration, these[i].accuracy.units)
+    measure.error_is_within_reach(least_share(those[i]).calibration, those[i].accuracy.units)
+  }
+
+  prove if least_shares(these) returns a and least_shares(those) returns b { identical(a, b) }
 }
 
 // Whether these are the same demand, or differ only in accuracies that no table can meet.
@@ -69,7 +80,13 @@ spec fn is_impossible(demand: Demand) -> Bool {
 }
 
 spec fn answers(share: Share, demand: Demand) -> Bool {
-  share.calibration.curve == demand.curve and share.accuracy == demand.accuracy
+  share.calibration.curve == demand.curve and has_target_for(share, demand.accuracy)
+}
+
+// An accuracy that no table can meet counts as half a step.
+pub spec fn has_target_for(share: Share, accuracy: Accuracy) -> Bool {
+  share.target.units
+    == if share.needs is none { share.calibration.curve.step.ceil_div(2) } else { accuracy.units }
 }
 
 // Some table of that size meets the accuracy. If it's none, then at some count no value that the
@@ -94,9 +111,18 @@ spec fn all_met_that_can_be(shares: [Share]) -> Bool {
 spec fn same_channels(after: [Share], before: [Share]) -> Bool {
   after.size == before.size and every i in 0..after.size {
     after[i].calibration.curve == before[i].calibration.curve
-      and after[i].accuracy == before[i].accuracy
+      and after[i].target == before[i].target
       and after[i].needs == before[i].needs
   }
+}
+
+// This is the only step of sharing that sees the accuracies that were asked for.
+fn least_shares(demands: [Demand]) -> List<Share> {
+  proved require every demand in demands { demand.curve.goes_one_way() }
+  claim result.size == demands.size
+  claim every i, share in result { identical(share, least_share(demands[i])) }
+
+  demands.map(demand => least_share(demand))
 }
 
 // The smallest table found that meets the demand, whatever the budget.
@@ -108,14 +134,15 @@ fn least_share(demand: Demand) -> Share {
   claim result.needs is none or not result.misses()
 
   accuracy = demand.accuracy
+  half_step = Accuracy(Amount.units(demand.curve.step.ceil_div(2)))
   fallback = blank(demand.curve)
 
   // Capping the tolerance can't put it out of reach, since the fallback reaches its own error.
   proof measure.error_is_within_reach(fallback, fallback.worst.error)
   tolerance = Size(min(accuracy.units, fallback.worst.error))
   match attempt(demand.curve, tolerance, max_entries: demand.curve.truths.size) {
-    some(calibration) => Share { accuracy, needs: calibration.table.size(), calibration }
-    none => Share { accuracy, needs: none, calibration: fallback }
+    some(calibration) => Share { target: accuracy, needs: calibration.table.size(), calibration }
+    none => Share { target: half_step, needs: none, calibration: fallback }
   }
 }
 
@@ -139,7 +166,7 @@ fn cut_back(edit shares: List<Share>, budget: Int) {
 const first_divisor = 16
 const last_divisor = 1024
 
-// Keeps improving whichever channel is worst for its accuracy, until none can be improved with the
+// Keeps improving whichever channel is worst for its target, until none can be improved with the
 // entries that are left.
 fn spend_the_rest(edit shares: List<Share>, budget: Int) {
   require entries_used(shares) <= budget
@@ -161,11 +188,11 @@ fn spend_the_rest(edit shares: List<Share>, budget: Int) {
   }
 }
 
-// Of the channels that may still improve, returns the one with the most error for its accuracy.
+// Of the channels that may still improve, returns the one with the most error for its target.
 fn neediest(shares: [Share], divisors: [Int]) -> Int? {
   var found: Int? = none, highest = 0.0
   for at, share in shares {
-    ratio = F64(share.calibration.worst.error) / F64(share.accuracy.units)
+    ratio = F64(share.calibration.worst.error) / F64(share.target.units)
     if divisors[at] <= last_divisor and ratio > highest { (found, highest) = (at, ratio) }
   }
 

@@ -39,6 +39,14 @@ test "an accuracy that's out of reach takes nothing that the others need" {
   expect entries_used(shares) == 20
 }
 
+test "an impossible accuracy gets the spare entries that half a step would" {
+  (rival, budget) = (demand(:thermistor, 0.06), each(8, 13, 20))
+  impossible = share_out([rival, demand(:thermistor, 0.001)], budget)
+  half_step = share_out([rival, demand(:thermistor, 0.05)], budget)
+  expect impossible[1].needs is none and half_step[1].needs is not none
+  expect impossible.map(share => share.calibration) == half_step.map(share => share.calibration)
+}
+
 test "a channel with only two entries still gets close to the best line" {
   share = share_out([demand(:bowl, 0.1)], 2)[0]
   expect share.calibration.worst.error < 7_000_000  // The best is 6.25, and the chord 12.5.
