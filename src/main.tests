@@ -35,6 +35,8 @@ const blue_summary = "blue: 1 of 1 channels within accuracy, 3 of 3 entries used
 test "a car gets its three files, and other files in cars are passed over" with scenarios {
   with_teams(() => {
     write_file("team/cars/._blue.json", "junk")
+    write_file("team/cars/.red.JSON", "junk")
+    write_file("team/cars/red.JSON.bak", "junk")
     write_file("team/cars/notes.txt", "junk")
     expect run_command("team out") == CommandResult { stdout: blue_summary }
 
@@ -232,6 +234,18 @@ test "a meter's overload code, or any row too large to compute with, is refused"
     write_file("team/sensors/p.csv", "bar,volts\n{rows}\n")
     reason = "line 4: 1e9 or more is too large to use. Is it a meter's overload?"
     expect_refusal("team out", "team/sensors/p.csv: {reason}")
+  })
+}
+
+test "a car whose file ends in .JSON is refused, with how to rename it" with scenarios {
+  is_alone = each(false, true)
+  with_teams(() => {
+    write_file("team/cars/RED.JSON", blue)
+    if is_alone { remove_file("team/cars/blue.json") }
+    expect_refusal(
+      "team out",
+      "team/cars/RED.JSON: rename it to end in lowercase .json, as in RED.json",
+    )
   })
 }
 
