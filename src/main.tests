@@ -249,6 +249,32 @@ test "a car whose file ends in .JSON is refused, with how to rename it" with sce
   })
 }
 
+// Bit i of `capitals` says whether letter i is a capital.
+fn with_capitals(word: Str, capitals: Int) -> Text {
+  var spelled = ""
+  for i in 0..word.size {
+    letter = word[i..i + 1]
+    spelled += if (capitals >> i) & 1 == 1 { letter.upper_ascii() } else { letter }
+  }
+
+  spelled
+}
+
+test "a file that looks like a car either gets its tables or stops the run" with scenarios {
+  name = each("amber", "RED", "blue", "red.wet", "red.json", "Zoë 2")
+  file = "{name}.{with_capitals("json", each(0..16))}"
+  with_teams(() => {
+    write_file("team/cars/{file}", blue)
+    run = run_command("team out")
+    if file.ends_with(".json") {
+      expect run.exit_code == 0 and read_file("out/{name}.tables.csv") is not none
+    } else {
+      expect run.exit_code == 2 and run.stdout == "" and run.stderr.contains("cars/{file}: ")
+      expect blue_files("out") == [none, none, none]
+    }
+  })
+}
+
 test "a team with no cars is refused" with scenarios {
   with_teams(() => {
     expect_refusal("team/sensors/ out", "team/sensors/cars: no such file or folder")
