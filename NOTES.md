@@ -48,7 +48,8 @@
   with no entry to spare, a channel can narrowly miss where some table wouldn't.
 - A car needs at least one channel, and its channels need different names. Unknown fields are refused.
 - Only the first mistake in the input is reported. Sensors that no car uses aren't read, and nor are
-  files in cars/ that are hidden or don't end in .json.
+  files in cars/ that are hidden or don't end in .json, with or without capitals. Only the name
+  counts, so a folder there that's named like a car is refused.
 - A link that leads out of the team's folder isn't followed, so sensors/ can't link to a shared one.
 - A car's error sheet is written last, so if it's missing, run the command again. Files of cars that
   have since been removed are left where they are.

@@ -21,7 +21,13 @@ pub fn plan_cars(team: Path) -> List<PlannedCar> {
   var cars = List<PlannedCar>()
   for file in files {
     if file.starts_with(".") { continue }  // Editors and file managers leave these.
-    stem = file.strip_suffix(".json") else continue
+    (stem, some(extension)) = file.cut_last('.') else continue
+    if not extension.equals_no_case_ascii("json") { continue }
+    if extension != "json" {
+      reason = "rename it to end in lowercase .json, as in {stem}.json"
+      fail BadInput { file: "cars/{file}", reason }
+    }
+
     name = Label.of(stem)
       else fail BadInput { file: "cars/{file}", reason: "its name can't be printed" }
     cars.push(PlannedCar { name, plan: plan_car(team, file) })
