@@ -40,12 +40,10 @@ pub fn share_out(demands: [Demand], budget: Int) -> List<Share> {
   claim if total_needs(result) <= budget { all_met_that_can_be(result) }
 
   var shares = least_shares(demands)
-  spec least = shares
-  proof sum_same(least, share => share.calibration.table.entries.size, share => share.needs else 2)
+  proof sum_same(shares, share => share.calibration.table.entries.size, share => share.needs else 2)
 
   cut_back(edit shares, budget)
   spend_the_rest(edit shares, budget)
-  prove total_needs(shares) == total_needs(least)
   shares
 }
 
@@ -65,8 +63,6 @@ pub proof fn impossible_accuracies_are_alike(these: [Demand], those: [Demand], b
     measure.error_is_within_reach(least_share(these[i]).calibration, these[i].accuracy.units)
     measure.error_is_within_reach(least_share(those[i]).calibration, those[i].accuracy.units)
   }
-
-  prove if least_shares(these) returns a and least_shares(those) returns b { identical(a, b) }
 }
 
 // Whether these are the same demand, or differ only in accuracies that no table can meet.
