@@ -1,11 +1,16 @@
 # Notes
 
+## Open question about the spec
+- **Is the scatter taken off what an impossible accuracy counts as?** We don't take it off: for spare
+  entries, the table's error is weighed against half a step or the scatter, whichever is larger.
+  Taking it off would often leave zero, and that channel would get spare entries ahead of all others.
+
 ## Rules that must always hold
 1. The worst error on the sheet is the worst that the logger makes at any count in range, in its
    own integer arithmetic.
 2. A table's counts strictly increase, and nothing overflows, in the table or in the logger.
 3. A count beyond the calibrated range is a fault, and never a reading.
-4. Every channel that misses its accuracy is named, and no other is.
+4. A channel is named as a miss exactly when its worst error plus its scatter is above its accuracy.
 5. A car's tables never take more entries than its logger has.
 6. No channel goes short of entries if the logger has enough for what they all need.
 7. A table never changes direction.
@@ -13,6 +18,9 @@
 9. Every channel whose bench has a wide gap is named, and no other is.
 10. Changing a channel's accuracy from one that no table can meet to another such changes none of the
     car's tables.
+11. The scatter on the sheet is the largest difference, over every row that counts, from the curve
+    that the channel's table was made for.
+12. The order of a bench's rows changes no table, threshold or scatter.
 
 ## Other rules
 - The logger has unsigned 16-bit counts and signed 16-bit values, and the arithmetic in README.md.
@@ -20,15 +28,24 @@
 - The converter's lowest and highest counts are faults even if the bench covers them, since a broken
   or shorted wire gives the same count.
 - Values run from -32,767 to 32,767 steps. A channel that goes beyond is refused, and not rescaled.
-- An accuracy has at most six decimal places, and an error that equals it meets it.
-- The curve is a monotone cubic through the measurements, drawn as 1/T against ln R for `ntc_ohms`.
-  Its bend between two measurements ignores any others within a 16th of that gap, since the slope to
-  those is mostly noise. If that leaves no others, it's straight there.
-- The curve goes through every measurement, so it follows the bench's noise.
-- Repeated measurements of one value are averaged, on those axes. A signal that stalls or turns back
-  from one value to the next is refused, even if only one repeat does.
+- An accuracy has at most six decimal places, and a worst error plus scatter that equals it meets it.
+- Without a fit, the curve is a monotone cubic through the measurements, drawn as 1/T against ln R for
+  `ntc_ohms`. Its bend between two measurements ignores any others within a 16th of that gap, since
+  the slope to those is mostly noise. If that leaves no others, it's straight there.
+- Without a fit, repeated measurements of one value are averaged, on those axes. A signal that stalls
+  or turns back from one value to the next is refused, even if only one repeat does.
+- A `fit` of `null` or `"none"` is refused like any other that isn't one of the three.
+- Signals that are exactly 5% of the range apart are too close for a fit, whatever floating point
+  makes of them.
+- A fitted curve is only refused for changing direction if its values at the channel's counts do, to
+  the nearest millionth. It may be level, or turn beyond the converter's reach.
+- Each difference between a row and the curve is rounded to the nearest millionth before they're
+  compared, and between equals the earliest row is named.
+- A channel is refused if its curve has no finite value at a row that counts, or is over 9e12 from
+  it, as when a thermistor's fit reaches a 1/T of zero there.
 - A bench row with a number of 1e9 or more, of either sign, is refused. That covers a meter's usual
-  overload codes. A smaller stand-in, such as 9999, is taken as a measurement if it's in order.
+  overload codes. A smaller stand-in, such as 9999, is taken as a measurement if it's in order,
+  or the channel has a fit.
 - A channel is refused if floating point makes its curve change direction, which takes a nearly level
   curve and measurements of wildly different sizes, such as 4 beside 9e8.
 - A bench range that reaches an end of the converter's is cut there. The sheet notes it, and it isn't
@@ -41,9 +58,11 @@
 - In a shortage, as many accuracies as possible are met. So the channel that needs the most entries
   goes short first, and may be left with two. Between equals, the one that's listed later goes short.
 - A channel whose accuracy no table can meet is a miss, and is only sure of two entries.
-- Spare entries go to whichever channel has the most error for its accuracy. Those that would help
-  no channel are left unused. Here, an accuracy that no table can meet counts as half a step of the
-  channel's decimals, though its MISS line and the sheet show what was asked for.
+- Spare entries go to whichever channel has the most error for what the scatter leaves of its
+  accuracy. If that's zero, any error puts it first, and between equals the one that's listed earlier
+  is first. Entries that would help no channel are left unused. Here, an accuracy that no table can
+  meet counts as half a step of the channel's decimals or the scatter, whichever is larger, though
+  its MISS line and the sheet show what was asked for.
 - "Needs N entries" is the fewest that the search found, which may be a little above the least. So
   with no entry to spare, a channel can narrowly miss where some table wouldn't.
 - A car needs at least one channel, and its channels need different names. Unknown fields are refused.
