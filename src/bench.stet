@@ -1,6 +1,7 @@
 // A sensor's bench measurements, and the smooth law that they give from its signal to a value.
 import csv
 import ./gaps { BenchValue }
+import ./law { Axes, Law }
 import ./spline { Point, Spline }
 
 pub type Quantity = resistance | voltage | current
@@ -24,8 +25,7 @@ pub type Bench {
   pub readonly unit: Label,
   pub readonly signal: Signal,
   pub readonly values: List<BenchValue>,  // One for each row.
-  axes: Axes,
-  spline: Spline,
+  pub readonly law: Law,
 }
 
 pub type Problem =
@@ -50,10 +50,6 @@ pub fn Problem.message(self) -> Text {
   }
 }
 
-// The axes that the spline is drawn on. A thermistor is nearly straight as 1/T against ln R, so a
-// few measurements pin it down there, where on plain axes they'd leave it degrees off.
-type Axes = plain | thermistor(absolute_zero: F64)
-
 fn axes_for(signal: Signal, unit: Str) -> Axes {
   if signal is not :ntc_ohms { return :plain }
   match unit {
@@ -62,38 +58,6 @@ fn axes_for(signal: Signal, unit: Str) -> Axes {
     "K" => :thermistor(0.0)
     else => fail Problem.bad_thermistor_unit
   }
-}
-
-fn Axes.x_of(self, signal: F64) -> F64 {
-  match self {
-    :plain => signal
-    :thermistor(_) => signal.ln()
-  }
-}
-
-fn Axes.y_of(self, value: F64) -> F64 {
-  match self {
-    :plain => value
-    :thermistor(zero) => 1.0 / (value - zero)
-  }
-}
-
-fn Axes.value_of(self, y: F64) -> F64 {
-  match self {
-    :plain => y
-    :thermistor(zero) => 1.0 / y + zero
-  }
-}
-
-// Whether this signal is between the lowest and the highest that were measured.
-pub spec fn Bench.covers(self, signal: F64) -> Bool { @spline.covers(@axes.x_of(signal)) }
-
-// Returns the temperature or pressure that gives this signal, or none if it's beyond the bench's.
-pub fn Bench.value_at(self, signal: F64) -> F64? {
-  claim never panics
-  claim (result is not none) == @covers(signal)
-
-  @axes.value_of(try @spline.at(@axes.x_of(signal)))
 }
 
 // Much past this size, floating point can't keep a curve right to a millionth. It's also where the
@@ -121,7 +85,8 @@ pub fn parse(text: Str) -> Bench {
   }
 
   values = measurements.map(each => to_millionths(each.value))
-  Bench { unit, signal, values, axes, spline: Spline.through(points_of(measurements, axes)) }
+  law = Law { axes, spline: Spline.through(points_of(measurements, axes)) }
+  Bench { unit, signal, values, law }
 }
 
 fn parse_row(cells: [Text], line: Int, signal: Signal, axes: Axes) -> Measurement {

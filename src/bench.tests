@@ -1,24 +1,24 @@
 fn Bench.gives(self, signal: F64, value: F64) -> Bool {
-  @value_at(signal) is some(found) and (found - value).abs() < 1e-6
+  @law.value_at(signal) is some(found) and (found - value).abs() < 1e-6
 }
 
 test "rows may come in any order, with spaces, blank lines and CR LF" {
   bench = parse("\u{feff}bar, volts\r\n10, 4.5\r\n\r\n0, 0.5\r\n5, 2.5\r\n")
   expect bench.unit == "bar" and bench.signal == :volts
   expect bench.gives(0.5, 0.0) and bench.gives(1.5, 2.5) and bench.gives(4.5, 10.0)
-  expect bench.value_at(each(0.499, 4.501)) is none
+  expect bench.law.value_at(each(0.499, 4.501)) is none
 }
 
 test "repeats of a value are averaged" {
   bench = parse("bar,ohms\n0,9\n10,180\n0,11\n")
   expect bench.gives(10.0, 0.0) and bench.gives(95.0, 5.0)
-  expect bench.value_at(9.5) is none
+  expect bench.law.value_at(9.5) is none
 }
 
 test "every repeat counts equally, wherever its row is" {
   bench = parse("bar,ohms\n0,9\n10,184\n0,12\n10,178\n0,9\n10,178\n")
   expect bench.gives(10.0, 0.0) and bench.gives(180.0, 10.0)
-  expect bench.value_at(each(9.99, 180.01)) is none
+  expect bench.law.value_at(each(9.99, 180.01)) is none
 }
 
 test "a sweep back down that just misses the same values leaves a straight sensor straight" {
@@ -27,7 +27,7 @@ test "a sweep back down that just misses the same values leaves a straight senso
   down = "7.501,3.504\n5.001,2.504\n2.501,1.504\n"
   bench = parse("bar,volts\n{up}{down}")
   volts = 0.5 + F64(each(0..=16)) / 4.0
-  expect bench.value_at(volts) is some(bar) and (bar - 2.5 * (volts - 0.5)).abs() < 0.01
+  expect bench.law.value_at(volts) is some(bar) and (bar - 2.5 * (volts - 0.5)).abs() < 0.01
 }
 
 test "rounding doesn't carry an average onto the next value's signal" {
@@ -48,7 +48,7 @@ test "two measurements pin down an ideal thermistor, in any unit" {
     expect bench.gives(thermistor_ohms(kelvin), kelvin * scale + zero)
   }
 
-  expect bench.value_at(each(0.0, -1.0)) is none
+  expect bench.law.value_at(each(0.0, -1.0)) is none
 }
 
 fn thermistor_ohms(kelvin: F64) -> F64 { 2500.0 * (3500.0 * (1.0 / kelvin - 1.0 / 293.15)).exp() }

@@ -153,7 +153,7 @@ pub spec fn is_calibrated(
 ) -> Bool {
   0 < count < (1 << converter.bits) - 1
     and signal_for(wiring, converter, count) is some(signal)
-    and sensor.covers(signal)
+    and sensor.law.covers(signal)
 }
 
 spec fn signal_for(wiring: Circuit, converter: Converter, count: Count) -> F64? {
@@ -162,7 +162,7 @@ spec fn signal_for(wiring: Circuit, converter: Converter, count: Count) -> F64? 
 
 // The sensor's value at a count, to the nearest millionth.
 spec fn millionths_at(sensor: Bench, wiring: Circuit, converter: Converter, count: Count) -> Int? {
-  value = try sensor.value_at(try signal_for(wiring, converter, count))
+  value = try sensor.law.value_at(try signal_for(wiring, converter, count))
   (value * 1e6).round().to_int()
 }
 
@@ -171,7 +171,7 @@ spec fn fits(millionths: Int?, step: Step) -> Bool {
 }
 
 fn value_at(sensor: Bench, wiring: Circuit, volts: F64) -> F64? {
-  sensor.value_at(try wiring.signal_at(volts))
+  sensor.law.value_at(try wiring.signal_at(volts))
 }
 
 // Returns none if the logger couldn't hold the value.
