@@ -2,6 +2,7 @@
 import csv
 import ./gaps { BenchValue }
 import ./law { Axes, Law }
+import ./scatter { Scatter }
 import ./spline { Point, Spline }
 
 pub type Quantity = resistance | voltage | current
@@ -26,7 +27,10 @@ pub type Bench {
   pub readonly signal: Signal,
   pub readonly values: List<BenchValue>,  // One for each row.
   pub readonly law: Law,
+  pub readonly scatter: Scatter,
+  pub readonly rows: ProofOnly<List<Measurement>>,
 }
+  claim scatter.is_scatter(@scatter, @rows, @law)
 
 pub type Problem =
   | bad_header
@@ -36,6 +40,7 @@ pub type Problem =
   | impossible_row(line: Int)
   | too_few_values
   | out_of_order(line: Int, other_line: Int)
+  | far_from_curve(line: Int)
 
 pub fn Problem.message(self) -> Text {
   match self {
@@ -47,6 +52,7 @@ pub fn Problem.message(self) -> Text {
     :too_few_values => "measurements at two or more different values are needed"
     :out_of_order(line, other_line) =>
       "lines {line} and {other_line}: the signal must keep rising, or keep falling, with the value"
+    :far_from_curve(line) => "line {line}: the curve is too far from this row to measure"
   }
 }
 
@@ -68,8 +74,8 @@ fn to_millionths(value: Measured) -> BenchValue {
   BenchValue((value * 1e6).round().to_int() else panic("a measurement is under 1e9"))
 }
 
-// One row of the file. x is its signal, on the spline's axis.
-data Measurement { line: Int, value: Measured, x: F64 }
+// One row of the file. x is its signal, on the law's axis.
+pub data Measurement { line: Int, value: Measured, signal: Measured, x: F64 }
 
 pub fn parse(text: Str) -> Bench {
   var reader = csv.reader(text, ',')
@@ -84,9 +90,12 @@ pub fn parse(text: Str) -> Bench {
     measurements.push(parse_row(reader.row, reader.line, signal, axes))
   }
 
+  if measurements.all(each => each.value == measurements[0].value) { fail Problem.too_few_values }
   values = measurements.map(each => to_millionths(each.value))
+  measurements.sort_by(each => each.x)
   law = Law { axes, spline: Spline.through(points_of(measurements, axes)) }
-  Bench { unit, signal, values, law }
+  found = scatter.measure(measurements, law) catch e { fail Problem.far_from_curve(e.line) }
+  Bench { unit, signal, values, law, scatter: found, rows: proof_only(measurements) }
 }
 
 fn parse_row(cells: [Text], line: Int, signal: Signal, axes: Axes) -> Measurement {
@@ -99,7 +108,7 @@ fn parse_row(cells: [Text], line: Int, signal: Signal, axes: Axes) -> Measuremen
     fail Problem.impossible_row(line)
   }
 
-  Measurement { line, value, x: axes.x_of(measured) }
+  Measurement { line, value, signal: measured, x: axes.x_of(measured) }
 }
 
 fn parse_number(cell: Str, line: Int) -> Measured {
@@ -109,12 +118,10 @@ fn parse_number(cell: Str, line: Int) -> Measured {
 }
 
 // Returns a point for each value that was measured, in order of x. Repeats are averaged.
-fn points_of(take measurements: List<Measurement>, axes: Axes) -> List<Point> {
-  if measurements.all(each => each.value == measurements[0].value) { fail Problem.too_few_values }
-  measurements.sort_by(each => each.x)
-  check_order(measurements)
+fn points_of(by_x: [Measurement], axes: Axes) -> List<Point> {
+  check_order(by_x)
 
-  measurements
+  by_x
     .chunks_by(each => each.value)
     .map(repeats => { Point { x: mean_x(repeats), y: axes.y_of(repeats[0].value) } })
 }

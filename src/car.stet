@@ -6,6 +6,7 @@ import ./curve { Bits, Converter, Decimals }
 import ./gaps { Gap }
 import ./logger { Count }
 import ./measure { Calibration }
+import ./scatter { Scatter }
 import ./sharing { Accuracy, Demand, Share }
 
 pub data Logger { adc_bits: Bits, reference_volts: Positive, table_entries: Int }
@@ -58,12 +59,14 @@ pub data PlannedChannel {
   sensor: ProofOnly<Bench>,
   unit: Label,
   wide_gap: Gap?,
+  scatter: Scatter,
   share: Share,
 }
 
 fn PlannedChannel.new(take channel: Channel, sensor: Bench, take share: Share) -> PlannedChannel {
   wide_gap = gaps.find_wide(sensor.values)
-  PlannedChannel { channel, sensor: proof_only(sensor), unit: sensor.unit, wide_gap, share }
+  (unit, scatter) = (sensor.unit, sensor.scatter)
+  PlannedChannel { channel, sensor: proof_only(sensor), unit, wide_gap, scatter, share }
 }
 
 pub type Plan { pub readonly logger: Logger, pub readonly channels: List<PlannedChannel> }
@@ -73,6 +76,12 @@ pub type Plan { pub readonly logger: Logger, pub readonly channels: List<Planned
       and each.share.calibration.curve.step == curve.step_of(each.channel.decimals)
   }
   claim every each in @channels { has_its_own_curve(each, @logger) }
+
+  // A channel's scatter is measured from the same law that its curve was made from.
+  claim every each in @channels {
+    scatter.is_scatter(each.scatter, each.sensor.rows, each.sensor.law)
+  }
+
   claim every each in @channels {
     sharing.are_true_needs(each.share.needs, each.share.calibration.curve, each.channel.accuracy)
   }

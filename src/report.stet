@@ -80,6 +80,8 @@ table Column | heading: Text | align: unicode.Align {
   accuracy   | "accuracy"    | :right
   worst      | "worst error" | :right
   worst_at   | "at count"    | :right
+  scatter    | "scatter"     | :right
+  scatter_at | "at line"     | :right
   verdict    | "result"      | :left
 }
 
@@ -95,6 +97,8 @@ fn Column.cell(self, planned: PlannedChannel) -> Text {
     :accuracy => accuracy_text(planned)
     :worst => worst_text(planned)
     :worst_at => "{calibration.worst.count}"
+    :scatter => scatter_text(planned)
+    :scatter_at => if planned.scatter.line is some(line) { "{line}" } else { "-" }
     :verdict => if planned.share.misses() { "MISS" } else { "ok" }
   }
 }
@@ -109,6 +113,8 @@ fn error_table(plan: Plan) -> Text {
 fn worst_text(planned: PlannedChannel) -> Text {
   Amount.units(planned.share.calibration.worst.error).text()
 }
+
+fn scatter_text(planned: PlannedChannel) -> Text { Amount.units(planned.scatter.difference).text() }
 
 fn accuracy_text(planned: PlannedChannel) -> Text {
   planned.channel.accuracy.text().without_trailing_zeros()

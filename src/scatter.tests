@@ -1,0 +1,40 @@
+import ./bench
+
+fn scatter_in(rows: Str) -> Scatter { bench.parse("bar,volts\n{rows}").scatter }
+
+test "a curve that meets every row has no scatter, and names no line" {
+  expect scatter_in(each("0,1\n10,6", "0,0.1\n0,0.1\n0,0.1\n1,0.7\n9e8,4.9"))
+    == Scatter { difference: 0, line: none }
+}
+
+test "repeats are measured from the curve through their average" {
+  // The curve is 2 bar a volt, and the repeats are 0.1 V to one side and 0.2 V to the other.
+  expect scatter_in("0,1\n4,2.9\n\n4,3.2\n4,2.9\n8,5") == Scatter { difference: 400_000, line: 5 }
+}
+
+test "between rows that are equally far to the nearest millionth, the earliest is named" {
+  (first, second) = each(("2.9", "3.1"), ("3.1", "2.9"))
+  expect scatter_in("0,1\n4,{first}\n4,{second}\n8,5") == Scatter { difference: 200_000, line: 3 }
+  expect scatter_in("0,1\n4,{first}\n4,{second}\n8,4.8999999\n8,5.1000001\n12,7")
+    == Scatter { difference: 200_000, line: 3 }
+}
+
+test "a difference is rounded to the nearest millionth" {
+  expect scatter_in("0,0\n1,0.9999996\n1,1.0000004\n2,2") == Scatter { difference: 0, line: none }
+  expect scatter_in("0,0\n1,0.9999994\n1,1.0000006\n2,2") == Scatter { difference: 1, line: 3 }
+}
+
+test "a repeat beyond an end of the curve is left out, and those inside it count" {
+  expect scatter_in("0,1\n10,6.8\n10,5.6\n10,5.6") == Scatter { difference: 800_000, line: 4 }
+  expect scatter_in("0,0.2\n0,1.4\n0,1.4\n10,6") == Scatter { difference: 800_000, line: 3 }
+}
+
+test "a thermistor's scatter is in degrees, and not on its axes" {
+  // 1/T gains 1/1200 with each doubling of R, so the repeats read 240 K and 400 K.
+  rows = "600,1\n300,2\n300,8\n200,16"
+  expect bench.parse("K,ntc_ohms\n{rows}").scatter == Scatter { difference: 100_000_000, line: 3 }
+}
+
+test "a row where the curve has no value is refused, and not passed over" {
+  expect scatter_in("0,0\n1,1e-320\n2,1") fails bench.Problem.far_from_curve(2)
+}
