@@ -69,10 +69,14 @@ fn PlannedChannel.new(take channel: Channel, sensor: Bench, take share: Share) -
   PlannedChannel { channel, sensor: proof_only(sensor), unit, wide_gap, scatter, share }
 }
 
+pub spec fn PlannedChannel.error_plus_scatter(self) -> Int {
+  @share.calibration.worst.error + @scatter.difference
+}
+
 pub type Plan { pub readonly logger: Logger, pub readonly channels: List<PlannedChannel> }
   claim sharing.total_entries(@channels.map(each => each.share)) <= @logger.table_entries
   claim every each in @channels {
-    sharing.has_target_for(each.share, each.channel.accuracy)
+    sharing.has_target_for(each.share, each.channel.accuracy, each.scatter.difference)
       and each.share.calibration.curve.step == curve.step_of(each.channel.decimals)
   }
   claim every each in @channels { has_its_own_curve(each, @logger) }
@@ -83,13 +87,16 @@ pub type Plan { pub readonly logger: Logger, pub readonly channels: List<Planned
   }
 
   claim every each in @channels {
-    sharing.are_true_needs(each.share.needs, each.share.calibration.curve, each.channel.accuracy)
+    sharing.are_true_needs(
+      each.share.needs, each.share.calibration.curve, each.channel.accuracy,
+      each.scatter.difference,
+    )
   }
 
   // No channel goes short if the logger has enough for what they all need.
   claim if sharing.total_needs(@channels.map(each => each.share)) <= @logger.table_entries {
     every each in @channels {
-      each.share.needs is none or each.share.calibration.worst.error <= each.channel.accuracy.units
+      each.share.needs is none or each.error_plus_scatter() <= each.channel.accuracy.units
     }
   }
 
@@ -124,10 +131,10 @@ pub proof fn with_enough_entries_no_miss_is_avoidable(plan: Plan, other: Calibra
   require sharing.total_needs(plan.channels.map(each => each.share)) <= plan.logger.table_entries
   claim every each in plan.channels {
     if each.share.misses() and other.curve == each.share.calibration.curve {
-      other.worst.error > each.channel.accuracy.units
+      other.worst.error + each.scatter.difference > each.channel.accuracy.units
     }
   } by {
-    measure.error_is_within_reach(other, each.channel.accuracy.units)
+    measure.error_is_within_reach(other, other.worst.error)
   }
 }
 
@@ -163,7 +170,9 @@ pub fn Car.plan(self, sensors: [Bench]) -> Plan {
 
 fn Channel.demand(self, sensor: Bench, logger: Logger) -> Demand {
   claim if succeeds {
-    result.accuracy == @accuracy and result.curve.step == curve.step_of(@decimals)
+    result.accuracy == @accuracy
+      and result.scatter == sensor.scatter.difference
+      and result.curve.step == curve.step_of(@decimals)
   }
 
   converter = Converter { bits: logger.adc_bits, reference_volts: logger.reference_volts }
@@ -171,21 +180,22 @@ fn Channel.demand(self, sensor: Bench, logger: Logger) -> Demand {
     fail Problem.in_channel(@name, problem)
   }
 
-  Demand { curve: combined, accuracy: @accuracy }
+  Demand { curve: combined, accuracy: @accuracy, scatter: sensor.scatter.difference }
 }
 
 pub fn Plan.entries_used(self) -> Int { @channels.sum(each => each.share.entries()) }
 
 // The channels that miss their accuracy.
 pub fn Plan.misses(self) -> List<PlannedChannel> {
-  claim identical(result, @channels.filter(each => {
-    each.share.calibration.worst.error > each.channel.accuracy.units
-  }))
+  claim identical(
+    result,
+    @channels.filter(each => each.error_plus_scatter() > each.channel.accuracy.units),
+  )
 
   prove every each in @channels {
-    each.share.misses() == (each.share.calibration.worst.error > each.channel.accuracy.units)
+    each.share.misses() == (each.error_plus_scatter() > each.channel.accuracy.units)
   } by {
-    measure.error_is_within_reach(each.share.calibration, each.channel.accuracy.units)
+    measure.error_is_within_reach(each.share.calibration, each.share.calibration.worst.error)
   }
 
   @channels.filter(each => each.share.misses())

@@ -50,7 +50,7 @@ fn main() -> u8 {
 spec fn all_within_accuracy(cars: [PlannedCar]) -> Bool {
   every each in cars {
     every planned in each.plan.channels {
-      planned.share.calibration.worst.error <= planned.channel.accuracy.units
+      planned.error_plus_scatter() <= planned.channel.accuracy.units
     }
   }
 }

@@ -55,13 +55,18 @@ pub fn summary(car_name: Str, plan: Plan) -> Text {
 }
 
 fn miss_text(planned: PlannedChannel) -> Text {
-  PlannedChannel { channel, unit, share, .. } = planned
+  PlannedChannel { channel, unit, scatter, share, .. } = planned
   remedy = match share.needs {
     some(needs) => "needs {needs} entries, and has {share.entries()}"
+    none if scatter.difference > channel.accuracy.units => "the scatter alone is more than that"
     none => "no table can meet that with decimals set to {channel.decimals}"
   }
 
-  error = "off by up to {worst_text(planned)} {unit}"
+  var error = "off by up to {worst_text(planned)} {unit}"
+  if scatter.line is some(line) {
+    error += ", plus scatter of {scatter_text(planned)} at line {line}"
+  }
+
   "{channel.name}: {error}, where {accuracy_text(planned)} is allowed; {remedy}"
 }
 

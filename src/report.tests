@@ -83,3 +83,15 @@ test "a gap's ends are rounded as ranges are, and may be beyond what the logger 
     "  GAP fuel: nothing measured from 0 to 900001 bar",
   ]
 }
+
+test "a miss with scatter names its line, and says whether any table could help" {
+  // The curve is 2 bar a volt from 0.25, and the repeats are 0.1 bar from it.
+  sensor = bench.parse("bar,volts\n0.25,1\n4.25,2.95\n4.25,3.05\n8.25,5")
+  text = summary("blue", car.parse(description).plan([sensor, sensor, sensor]))
+  scatter = "bar, plus scatter of 0.100000 at line 3"
+  expect text.lines() == [
+    "blue: 1 of 3 channels within accuracy, 6 of 6 entries used",
+    "  MISS oil, main: off by up to 0.050000 {scatter}, where 0.05 is allowed; the scatter alone is more than that",
+    "  MISS fuel: off by up to 0.250000 {scatter}, where 0.1 is allowed; no table can meet that with decimals set to 0",
+  ]
+}

@@ -3,21 +3,25 @@ import ./curve { Amount, Curve }
 import ./logger { Entry, Table }
 import ./measure { Calibration }
 import ./placing
+import ./scatter { Difference }
 
-// The largest error that a channel may have.
+// The most that a channel's worst error and its scatter may add up to.
 pub type Accuracy = Amount where it > 0, "must be more than 0"
 
-pub data Demand { curve: Curve, accuracy: Accuracy }
+pub data Demand { curve: Curve, accuracy: Accuracy, scatter: Difference = 0 }
+
+// The millionths that the scatter leaves for the table's error. It may be zero, or less.
+fn Demand.allowance(self) -> Int { @accuracy.units - @scatter }
 
 // What one channel was given.
 pub data Share {
-  target: Accuracy,  // The accuracy that was asked for, or half a step if no table can meet that.
+  target: Difference,  // The error that its table aims for. See has_target_for.
   calibration: Calibration,
   needs: Size?,  // The fewest entries found that meet the accuracy, or none if no table does.
 }
 
 pub fn Share.entries(self) -> Size { @calibration.table.size() }
-pub fn Share.misses(self) -> Bool { @needs is none or @calibration.worst.error > @target.units }
+pub fn Share.misses(self) -> Bool { @needs is none or @calibration.worst.error > @target }
 
 fn entries_used(shares: [Share]) -> Int { shares.sum(share => share.entries()) }
 
@@ -34,7 +38,7 @@ pub fn share_out(demands: [Demand], budget: Int) -> List<Share> {
   claim result.size == demands.size
   claim every i, share in result { answers(share, demands[i]) }
   claim every i, share in result {
-    are_true_needs(share.needs, share.calibration.curve, demands[i].accuracy)
+    are_true_needs(share.needs, share.calibration.curve, demands[i].accuracy, demands[i].scatter)
   }
 
   claim if total_needs(result) <= budget { all_met_that_can_be(result) }
@@ -60,39 +64,51 @@ pub proof fn impossible_accuracies_are_alike(these: [Demand], those: [Demand], b
   }
 
   prove every i in 0..these.size { identical(least_share(these[i]), least_share(those[i])) } by {
-    measure.error_is_within_reach(least_share(these[i]).calibration, these[i].accuracy.units)
-    measure.error_is_within_reach(least_share(those[i]).calibration, those[i].accuracy.units)
+    measure.error_is_within_reach(least_share(these[i]).calibration, these[i].allowance())
+    measure.error_is_within_reach(least_share(those[i]).calibration, those[i].allowance())
   }
 }
 
 // Whether these are the same demand, or differ only in accuracies that no table can meet.
 spec fn asks_alike(one: Demand, other: Demand) -> Bool {
   one.curve == other.curve
+    and one.scatter == other.scatter
     and (one.accuracy == other.accuracy or (is_impossible(one) and is_impossible(other)))
 }
 
 spec fn is_impossible(demand: Demand) -> Bool {
-  not demand.curve.can_be_shown_within(demand.accuracy.units)
+  not demand.curve.can_be_shown_within(demand.accuracy.units - demand.scatter)
 }
 
 spec fn answers(share: Share, demand: Demand) -> Bool {
-  share.calibration.curve == demand.curve and has_target_for(share, demand.accuracy)
+  share.calibration.curve == demand.curve and has_target_for(share, demand.accuracy, demand.scatter)
 }
 
-// An accuracy that no table can meet counts as half a step.
-pub spec fn has_target_for(share: Share, accuracy: Accuracy) -> Bool {
-  share.target.units
-    == if share.needs is none { share.calibration.curve.step.ceil_div(2) } else { accuracy.units }
+// A table aims for what the scatter leaves of the accuracy. If no table can meet that, it aims for
+// half a step or the scatter, whichever is larger.
+pub spec fn has_target_for(share: Share, accuracy: Accuracy, scatter: Difference) -> Bool {
+  if share.needs is none {
+    share.target == max(share.calibration.curve.step.ceil_div(2), scatter)
+  } else {
+    share.target + scatter == accuracy.units
+  }
 }
 
 // Some table of that size meets the accuracy. If it's none, then at some count no value that the
 // logger can show is close enough, so no table of any size does.
-pub spec fn are_true_needs(needs: Size?, curve: Curve, accuracy: Accuracy) -> Bool {
+pub spec fn are_true_needs(
+  needs: Size?,
+  curve: Curve,
+  accuracy: Accuracy,
+  scatter: Difference,
+) -> Bool {
   match needs {
     some(entries) => any met: Calibration {
-      met.curve == curve and met.table.size() == entries and met.worst.error <= accuracy.units
+      met.curve == curve
+        and met.table.size() == entries
+        and met.worst.error + scatter <= accuracy.units
     }
-    none => not curve.can_be_shown_within(accuracy.units)
+    none => not curve.can_be_shown_within(accuracy.units - scatter)
   }
 }
 
@@ -125,21 +141,22 @@ fn least_shares(demands: [Demand]) -> List<Share> {
 fn least_share(demand: Demand) -> Share {
   proved require demand.curve.goes_one_way()
   claim answers(result, demand)
-  claim are_true_needs(result.needs, demand.curve, demand.accuracy)
+  claim are_true_needs(result.needs, demand.curve, demand.accuracy, demand.scatter)
   claim result.entries() == (result.needs else 2)
   claim result.needs is none or not result.misses()
 
-  accuracy = demand.accuracy
-  half_step = Accuracy(Amount.units(demand.curve.step.ceil_div(2)))
+  allowance = demand.allowance()
   fallback = blank(demand.curve)
 
   // Capping the tolerance can't put it out of reach, since the fallback reaches its own error.
   proof measure.error_is_within_reach(fallback, fallback.worst.error)
-  tolerance = Size(min(accuracy.units, fallback.worst.error))
-  match attempt(demand.curve, tolerance, max_entries: demand.curve.truths.size) {
-    some(calibration) => Share { target: accuracy, needs: calibration.table.size(), calibration }
-    none => Share { target: half_step, needs: none, calibration: fallback }
+  if Size.of(min(allowance, fallback.worst.error)) is some(tolerance)
+      and attempt(demand.curve, tolerance, max_entries: demand.curve.truths.size) is some(found) {
+    return Share { target: Difference(allowance), needs: found.table.size(), calibration: found }
   }
+
+  half_step = demand.curve.step.ceil_div(2)
+  Share { target: Difference(max(half_step, demand.scatter)), needs: none, calibration: fallback }
 }
 
 // Takes back the largest tables until the rest fit, which leaves as many as possible that meet
@@ -188,7 +205,10 @@ fn spend_the_rest(edit shares: List<Share>, budget: Int) {
 fn neediest(shares: [Share], divisors: [Int]) -> Int? {
   var found: Int? = none, highest = 0.0
   for at, share in shares {
-    ratio = F64(share.calibration.worst.error) / F64(share.target.units)
+    if share.calibration.worst.error == 0 { continue }
+
+    // Where the scatter leaves a target of zero, this is infinite, and the channel comes first.
+    ratio = F64(share.calibration.worst.error) / F64(share.target)
     if divisors[at] <= last_divisor and ratio > highest { (found, highest) = (at, ratio) }
   }
 

@@ -64,6 +64,35 @@ test "an error that equals the accuracy meets it" {
   expect share_out([Demand { curve, accuracy: 0.039_999 }], 2)[0].misses()
 }
 
+test "the scatter comes off the accuracy, and may leave exactly zero" {
+  off_step = Demand { curve: curve_of(3, _ => 0.04), accuracy: 0.34, scatter: 300_000 }
+  expect not share_out([off_step], 2)[0].misses()
+  expect share_out([Demand { ..off_step, scatter: 300_001 }], 2)[0].misses()
+
+  perfect = Demand { curve: curve_of(11, x => x), accuracy: 0.3, scatter: 300_000 }
+  expect not share_out([perfect], 2)[0].misses()
+  expect share_out([Demand { ..perfect, scatter: 300_001 }], 99)[0].needs is none
+}
+
+test "a channel whose scatter leaves zero is first for spare entries in a shortage" {
+  // It's on a step at every count, so an entry at each would be perfect.
+  exact = Demand { curve: curve_of(11, x => 100.0 * x * x), accuracy: 0.3, scatter: 300_000 }
+  shares = share_out([demand(:bowl, 0.001), exact], 8)
+  expect shares.map(share => share.entries()) == [2, 6]
+  expect shares[1].needs == 11
+}
+
+test "an impossible accuracy counts as half a step or the scatter, whichever is larger" {
+  (scatter, counts_as) = each((20_000, Accuracy(0.05)), (400_000, Accuracy(0.4)))
+  (rival, budget) = (demand(:thermistor, 0.3), each(30, 40, 50))
+  noisy = Demand { ..demand(:thermistor, each(0.001, 0.021)), scatter: Difference(scatter) }
+  impossible = share_out([rival, noisy], budget)
+  possible = share_out([rival, demand(:thermistor, counts_as)], budget)
+  expect impossible[1].needs is none and impossible[1].target == counts_as.units
+  expect possible[1].needs is not none
+  expect impossible.map(share => share.entries()) == possible.map(share => share.entries())
+}
+
 test "a huge budget or accuracy, a perfect table and no channels are all fine" {
   loose = demand(:dome, Accuracy(Amount.units(Int.max_value())))
   perfect = Demand { curve: curve_of(11, x => x), accuracy: 0.000_001 }
@@ -99,6 +128,21 @@ test "no other choice of channels would meet more accuracies" (wishes: Wishes, s
 
     if cost <= budget { expect shares.count(share => not share.misses()) >= met }
   }
+}
+
+test "adding scatter to an accuracy that can be met changes no share" (
+  wishes: Wishes,
+  scatter: u32,
+  spare: u8,
+) {
+  quiet = demands_for(wishes).filter(demand => demand.accuracy >= 0.05)
+  noisy = quiet.map(demand => {
+    accuracy = Accuracy(Amount.units(demand.accuracy.units + scatter))
+    Demand { curve: demand.curve, accuracy, scatter }
+  })
+
+  budget = 2 * quiet.size + Int(spare) % 32
+  expect share_out(noisy, budget) == share_out(quiet, budget)
 }
 
 // A curve from its rise at each count, whose steps are 100 millionths.
