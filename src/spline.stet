@@ -34,7 +34,7 @@ pub fn Spline.covers(self, x: F64) -> Bool {
 
 // What floating point may lose, when x is meant to be exactly on an end. It's a small part of the
 // end's interval, and of the end itself, since a far-off neighbor can make that interval huge.
-fn slack_at(end: F64, neighbor: F64) -> F64 {
+pub fn slack_at(end: F64, neighbor: F64) -> F64 {
   (width, size) = ((end - neighbor).abs(), max(end.abs(), 1.0))
   1e-12 * if width < size { width } else { size }
 }
