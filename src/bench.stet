@@ -1,7 +1,8 @@
 // A sensor's bench measurements, and the smooth law that they give from its signal to a value.
 import csv
+import ./fitting { Fit, Polynomial }
 import ./gaps { BenchValue }
-import ./law { Axes, Law }
+import ./law { Axes, Law, Shape }
 import ./scatter { Scatter }
 import ./spline { Point, Spline }
 
@@ -26,6 +27,7 @@ pub type Bench {
   pub readonly unit: Label,
   pub readonly signal: Signal,
   pub readonly values: List<BenchValue>,  // One for each row.
+  pub readonly fit: Fit?,
   pub readonly law: Law,
   pub readonly scatter: Scatter,
   pub readonly rows: ProofOnly<List<Measurement>>,
@@ -40,9 +42,11 @@ pub type Problem =
   | impossible_row(line: Int)
   | too_few_values
   | out_of_order(line: Int, other_line: Int)
+  | too_few_signals(Fit)
   | far_from_curve(line: Int)
 
-pub fn Problem.message(self) -> Text {
+// Some problems depend on the fit, so they name the channel that the bench was read for.
+pub fn Problem.message(self, channel: Str) -> Text {
   match self {
     :bad_header => "the first row must name a unit, and then ohms, ntc_ohms, volts or milliamps"
     :bad_thermistor_unit => "with ntc_ohms, the unit must be degC, degF or K"
@@ -52,7 +56,12 @@ pub fn Problem.message(self) -> Text {
     :too_few_values => "measurements at two or more different values are needed"
     :out_of_order(line, other_line) =>
       "lines {line} and {other_line}: the signal must keep rising, or keep falling, with the value"
-    :far_from_curve(line) => "line {line}: the curve is too far from this row to measure"
+        + ". If that's noise, give channel {channel} a \"fit\" of \"line\", \"quadratic\" or \"cubic\""
+    :too_few_signals(fit) =>
+      "channel {channel}: a {fit.name} fit needs {fit.least_points} rows whose signals all differ "
+        + "by more than 5% of their range"
+    :far_from_curve(line) =>
+      "line {line}: channel {channel}'s curve is too far from this row to measure"
   }
 }
 
@@ -77,7 +86,9 @@ fn to_millionths(value: Measured) -> BenchValue {
 // One row of the file. x is its signal, on the law's axis.
 pub data Measurement { line: Int, value: Measured, signal: Measured, x: F64 }
 
-pub fn parse(text: Str) -> Bench {
+pub fn parse(text: Str, fit: Fit? = none) -> Bench {
+  claim if succeeds { result.fit == fit }
+
   var reader = csv.reader(text, ',')
   if not reader.next() { fail Problem.bad_header }
   [first, second] = reader.row else fail Problem.bad_header
@@ -93,9 +104,9 @@ pub fn parse(text: Str) -> Bench {
   if measurements.all(each => each.value == measurements[0].value) { fail Problem.too_few_values }
   values = measurements.map(each => to_millionths(each.value))
   measurements.sort_by(each => each.x)
-  law = Law { axes, spline: Spline.through(points_of(measurements, axes)) }
+  law = Law { axes, shape: shape_of(measurements, axes, fit) }
   found = scatter.measure(measurements, law) catch e { fail Problem.far_from_curve(e.line) }
-  Bench { unit, signal, values, law, scatter: found, rows: proof_only(measurements) }
+  Bench { unit, signal, values, fit, law, scatter: found, rows: proof_only(measurements) }
 }
 
 fn parse_row(cells: [Text], line: Int, signal: Signal, axes: Axes) -> Measurement {
@@ -115,6 +126,13 @@ fn parse_number(cell: Str, line: Int) -> Measured {
   number = cell.trim().to_float() else fail Problem.bad_row(line)
   if not number.is_finite() { fail Problem.bad_row(line) }
   Measured.of(number) else fail Problem.huge_row(line)
+}
+
+// A fit takes every row as it is, in or out of order.
+fn shape_of(by_x: [Measurement], axes: Axes, fit: Fit?) -> Shape {
+  chosen = fit else return :spline(Spline.through(points_of(by_x, axes)))
+  points = by_x.map(each => Point { x: each.x, y: axes.y_of(each.value) })
+  :polynomial(Polynomial.fitted(points, chosen) else fail Problem.too_few_signals(chosen))
 }
 
 // Returns a point for each value that was measured, in order of x. Repeats are averaged.

@@ -110,3 +110,29 @@ test "however far off its rows are, a bench is either refused or right to a mill
 
   for volts in [0.1, 1.3, 4.7, 9.9] { expect bench.gives(volts, 0.7 * volts) }
 }
+
+test "with a fit, the signal may stall or turn back, and the range takes in every row" {
+  bench = parse("bar,volts\n0,1.1\n0,0.9\n1,3\n3,3\n2,3\n4,4.9\n4,5.1", :line)
+  expect bench.gives(3.0, 2.0) and bench.gives(5.1, 2.0 + 2.1 * 16.0 / 16.04)
+  expect bench.law.value_at(0.9) is not none and bench.law.value_at(each(0.899, 5.101)) is none
+}
+
+test "with a fit, a bench's other refusals stay" {
+  fit = each(Fit.all)
+  expect parse("bar,volts\n1,1\n1,2\n1,3\n1,4", fit) fails Problem.too_few_values
+  expect parse("bar,volts\n0,1\n1,1e9", fit) fails Problem.huge_row(3)
+  expect parse("bar,ohms\n0,-1", fit) fails Problem.impossible_row(2)
+  expect parse("bar,volts\n0,1\n1,1\n2,1\n3,1", fit) fails Problem.too_few_signals(fit)
+}
+
+test "a thermistor's signals are spaced in ln R for a fit" {
+  expect parse("degC,ntc_ohms\n100,100\n50,400\n0,10000", :quadratic) succeeds
+  expect parse("degC,ntc_ohms\n100,100\n5,9000\n0,10000", :quadratic) fails Problem.too_few_signals(
+    _
+  )
+
+  // This is exactly 5%.
+  ohms = each(1..50)
+  text = "K,ntc_ohms\n500,{ohms}\n450,{ohms * 2}\n200,{ohms << 20}"
+  expect parse(text, :quadratic) fails Problem.too_few_signals(_)
+}

@@ -3,6 +3,7 @@ import json { Json }
 import ./bench { Bench, Label }
 import ./circuit { Circuit, Positive }
 import ./curve { Bits, Converter, Decimals }
+import ./fitting { Fit }
 import ./gaps { Gap }
 import ./logger { Count }
 import ./measure { Calibration }
@@ -14,6 +15,7 @@ pub data Logger { adc_bits: Bits, reference_volts: Positive, table_entries: Int 
 pub data Channel {
   name: Label,
   sensor: Label,
+  fit: Fit?,
   circuit: Circuit,
   decimals: Decimals,
   accuracy: Accuracy,
@@ -22,6 +24,7 @@ pub data Channel {
 pub data Car { logger: Logger, channels: List<Channel> }
 
 Car is Json
+Channel is Json { null_is_none = false }
 
 pub type Problem =
   | no_channels
@@ -107,10 +110,11 @@ pub type Plan { pub readonly logger: Logger, pub readonly channels: List<Planned
     }
   }
 
-// Whether a channel's curve and unit come from its sensor, its circuit and its car's converter.
+// Whether a channel's curve and unit come from its sensor, fit, circuit and car's converter.
 spec fn has_its_own_curve(planned: PlannedChannel, logger: Logger) -> Bool {
   PlannedChannel { channel, sensor, unit, share, .. } = planned
   unit == sensor.unit
+    and sensor.fit == channel.fit
     and curve.is_curve_of(share.calibration.curve, sensor, channel.circuit, converter_of(logger))
 }
 
@@ -138,9 +142,10 @@ pub proof fn with_enough_entries_no_miss_is_avoidable(plan: Plan, other: Calibra
   }
 }
 
-// sensors[i] has the measurements for the car's channel i.
+// sensors[i] has the measurements for the car's channel i, read with its fit.
 pub fn Car.plan(self, sensors: [Bench]) -> Plan {
   require sensors.size == @channels.size
+  require every i, channel in @channels { sensors[i].fit == channel.fit }
   claim if succeeds {
     identical(result.logger, @logger)
       and result.channels.size == @channels.size

@@ -31,6 +31,12 @@ test "a field that's wrong is named" {
     (`"accuracy": 0.2`, `"accuracy": 0.0000015`, "channels[0].accuracy"),
     (`"name": "fuel"`, `"name": "fu\nel"`, "channels[1].name"),
     (`"name": "fuel"`, `"name": " "`, "channels[1].name"),
+    (`"decimals": 1`, `"decimals": 1, "fit": "quartic"`, "channels[0].fit"),
+    (`"decimals": 1`, `"decimals": 1, "fit": "Line"`, "channels[0].fit"),
+    (`"decimals": 1`, `"decimals": 1, "fit": "none"`, "channels[0].fit"),
+    (`"decimals": 1`, `"decimals": 1, "fit": null`, "channels[0].fit"),
+    (`"decimals": 1`, `"decimals": 1, "fit": 1`, "channels[0].fit"),
+    (`"decimals": 1`, `"decimals": 1, "fit": {"line": []}`, "channels[0].fit"),
   )
   _ = parse(sample.replace(good, bad)) catch json.Error(e) {
     expect e.path == path

@@ -64,6 +64,7 @@ pub table Problem | message: Str {
   too_few_counts  | "its bench range covers fewer than two of the logger's counts"
   value_too_large | "its values don't fit in 16 bits, so it needs fewer decimals or a larger unit"
   turns_back      | "its measurements are so far apart in size that rounding spoils its curve"
+  fit_turns_back  | "its fitted curve changes direction, so it needs another fit or more rows"
 }
 
 pub fn combine(sensor: Bench, wiring: Circuit, converter: Converter, decimals: Decimals) -> Curve {
@@ -92,7 +93,7 @@ pub fn combine(sensor: Bench, wiring: Circuit, converter: Converter, decimals: D
     }
   }
 
-  claim if fails Problem.turns_back {
+  claim if fails Problem.turns_back or fails Problem.fit_turns_back {
     every curve: Curve {
       if is_curve_of(curve, sensor, wiring, converter) { not curve.goes_one_way() }
     }
@@ -122,8 +123,11 @@ pub fn combine(sensor: Bench, wiring: Circuit, converter: Converter, decimals: D
 
   if truths.size < 2 { fail Problem.too_few_counts }
 
-  // The spline goes one way, but floating point may not, where it's nearly level beside a huge row.
-  if not (truths.is_sorted() or truths.reversed().is_sorted()) { fail Problem.turns_back }
+  // A fit may turn. The spline goes one way, but floating point may not, where it's nearly level
+  // beside a huge row.
+  if not (truths.is_sorted() or truths.reversed().is_sorted()) {
+    fail if sensor.fit is none { Problem.turns_back } else { Problem.fit_turns_back }
+  }
 
   is_clipped = [0, top].any(end => value_at(sensor, wiring, converter.volts_at(end)) is not none)
   Curve { first: Count(first), truths, step, is_clipped }

@@ -101,6 +101,22 @@ test "a curve that rounding has made ragged is refused" {
   expect combine(sensor, :direct, converter, 2) fails Problem.turns_back
 }
 
+test "a fit is refused if it turns within the channel's counts, and not if it turns beyond them" {
+  inside = bench.parse("bar,volts\n1,1\n0,2\n1,3\n4,4", :quadratic)
+  expect combine(inside, :direct, millivolts, 2) fails Problem.fit_turns_back
+
+  beyond = bench.parse("bar,volts\n16,1\n4,3\n0,5\n1,6", :quadratic)
+  curve = combine(beyond, :direct, millivolts, 2)
+  expect (curve.first, curve.last(), curve.is_clipped) == (1000, 4094, true)
+}
+
+test "a fit's range includes the counts that are exactly on its lowest and highest rows" {
+  low = each(1..40)
+  sensor = bench.parse("bar,volts\n0,0.05\n0,0.{low.zero_pad(3)}\n9,0.{low + 700}\n9,0.7", :line)
+  curve = combine(sensor, :direct, millivolts, 2)
+  expect (Int(curve.first), Int(curve.last())) == (low, low + 700)
+}
+
 type Steps = List<(u8, u8)> where it.size <= 6
 
 test "rounding never makes a curve of ordinary measurements ragged" (steps: Steps, falls: Bool) {

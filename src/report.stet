@@ -78,6 +78,7 @@ fn gap_text(gap: Gap, planned: PlannedChannel) -> Text {
 table Column | heading: Text | align: unicode.Align {
   channel    | "channel"     | :left
   sensor     | "sensor"      | :left
+  fit        | "fit"         | :left
   range      | "range"       | :left
   unit       | "unit"        | :left
   counts     | "counts"      | :left
@@ -95,6 +96,7 @@ fn Column.cell(self, planned: PlannedChannel) -> Text {
   match self {
     :channel => planned.channel.name
     :sensor => planned.channel.sensor
+    :fit => if planned.channel.fit is some(fit) { fit.name } else { "none" }
     :range => range_text(planned)
     :unit => planned.unit
     :counts => "{calibration.table.fault_below()} to {calibration.table.fault_above()}"

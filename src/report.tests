@@ -53,10 +53,10 @@ test "the error sheet names each miss with its cause, and each range that was cu
       MISS fuel: off by up to 0.666667 bar, where 0.1 is allowed; no table can meet that with decimals set to 0
       GAP air: nothing measured from 4 to 20 degC
 
-    channel    sensor    range        unit  counts  entries  accuracy  worst error  at count   scatter  at line  result
-    oil, main  straight  -0.5 to 1.5  bar   1 to 3        2      0.05     0.000000         1  0.000000        -  ok
-    air        bent      0 to 20      degC  4 to 6        2       0.5     3.000000         4  0.000000        -  MISS
-    fuel       thirds    0 to 1       bar   2 to 5        2       0.1     0.666667         4  0.000000        -  MISS
+    channel    sensor    fit   range        unit  counts  entries  accuracy  worst error  at count   scatter  at line  result
+    oil, main  straight  none  -0.5 to 1.5  bar   1 to 3        2      0.05     0.000000         1  0.000000        -  ok
+    air        bent      none  0 to 20      degC  4 to 6        2       0.5     3.000000         4  0.000000        -  MISS
+    fuel       thirds    none  0 to 1       bar   2 to 5        2       0.1     0.666667         4  0.000000        -  MISS
 
     Note: oil, main was measured to an end of the logger's input or beyond, so its range is cut to -0.5 to 1.5 bar.
 

@@ -3,7 +3,7 @@ import csv
 import io
 import json
 import ./bench { Bench, Label }
-import ./car { Plan }
+import ./car { Channel, Plan }
 
 pub data PlannedCar { name: Label, plan: Plan }
 
@@ -52,15 +52,15 @@ fn plan_car(team: Path, file: Str) -> Plan {
 
   claim if succeeds {
     every each in result.channels {
-      any read_sensor(_, name) returned sensor {
-        name == each.channel.sensor and identical(sensor, each.sensor)
+      any read_sensor(_, channel) returned sensor {
+        channel.sensor == each.channel.sensor and identical(sensor, each.sensor)
       }
     }
   }
 
   {
     described = car.parse(io.read_text("{team}/cars/{file}"))
-    described.plan(described.channels.map(channel => read_sensor(team, channel.sensor)))
+    described.plan(described.channels.map(channel => read_sensor(team, channel)))
   } catch e {
     reason = match e {
       BadInput(in_sensor) => fail in_sensor
@@ -73,12 +73,13 @@ fn plan_car(team: Path, file: Str) -> Plan {
   }
 }
 
-fn read_sensor(team: Path, name: Str) -> Bench {
-  bench.parse(io.read_text("{team}/sensors/{name}.csv")) catch e {
+fn read_sensor(team: Path, channel: Channel) -> Bench {
+  name = channel.sensor
+  bench.parse(io.read_text("{team}/sensors/{name}.csv"), channel.fit) catch e {
     reason = match e {
       io.Error(unread) => "{unread.reason}"
       csv.ParseError(malformed) => "{malformed}"
-      bench.Problem(problem) => problem.message()
+      bench.Problem(problem) => problem.message(channel.name)
     }
 
     fail BadInput { file: "sensors/{name}.csv", reason }
