@@ -77,8 +77,10 @@ fn channel_json(name: Str, sensor: Str, decimals: Int, accuracy: F64) -> Text {
 }
 
 // A count is a volt here too.
-fn write_car(name: Str, entries: Int, channels: [Text]) {
-  logger = `{"adc_bits": 3, "reference_volts": 8, "table_entries": ` + "{entries}}"
+const three_bits = `"adc_bits": 3, "reference_volts": 8`
+
+fn write_car(name: Str, entries: Int, channels: [Text], converter: Str = three_bits) {
+  logger = "\{{converter}, \"table_entries\": {entries}}"
   description = "\{\"logger\": {logger}, \"channels\": [{channels.join(", ")}]}"
   write_file("team/cars/{name}.json", description)
 }
@@ -210,6 +212,117 @@ test "scatter counts beyond the converter's reach, but not beyond the curve's en
   })
 }
 
+fn fitted(fit: Str, channel: Str) -> Text {
+  channel.replace(`"decimals"`, "\"fit\": \"{fit}\", \"decimals\"")
+}
+
+const noisy_sweep = """
+  bar,volts
+  0.003,0.4982
+  2.497,1.5011
+  5.004,2.4978
+  7.502,3.5016
+  9.996,4.5021
+  10.003,4.4987
+  7.495,3.5023
+  4.998,2.5024
+  2.505,1.4984
+  -0.004,0.5013
+  """
+
+const twelve_bits = `"adc_bits": 12, "reference_volts": 5`
+
+test "a noisy sweep is taken with a fit, and the sheet shows the fit and the scatter"
+    with scenarios {
+  with_teams(() => {
+    write_file("team/sensors/p.csv", noisy_sweep)
+    oil = channel_json("oil", "p", decimals: 3, accuracy: 0.02)
+    write_car("blue", 2, [fitted("line", oil)], twelve_bits)
+    stdout = "blue: 1 of 1 channels within accuracy, 2 of 2 entries used\n"
+    expect run_command("team out") == CommandResult { stdout }
+    expect read_file("out/blue.errors.txt") == stdout + """
+
+      channel  sensor  fit   range             unit  counts       entries  accuracy  worst error  at count   scatter  at line  result
+      oil      p       line  -0.001 to 10.002  bar   409 to 3688        2      0.02     0.000643       409  0.010572        4  ok
+
+      """
+  })
+}
+
+test "a fit counts each repeat, and a scatter that equals the accuracy meets it" with scenarios {
+  with_teams(() => {
+    write_file(
+      "team/sensors/p.csv",
+      "bar,volts\n0,1\n4.3,3\n3.9,3\n3.9,3\n3.9,3\n8,5\n6.3,4\n5.7,4\n10,6\n",
+    )
+    write_car("blue", 4, [
+      fitted("line", channel_json("oil", "p", decimals: 1, accuracy: 0.3)),
+      fitted("line", channel_json("fuel", "p", decimals: 1, accuracy: 0.299_999)),
+    ])
+
+    stdout = """
+      blue: 1 of 2 channels within accuracy, 4 of 4 entries used
+        MISS fuel: off by up to 0.000000 bar, plus scatter of 0.300000 at line 3, where 0.299999 is allowed; the scatter alone is more than that
+
+      """
+    expect run_command("team out") == CommandResult { exit_code: 1, stdout }
+  })
+}
+
+test "the entries that a channel needs go by what the scatter leaves" with scenarios {
+  with_teams(() => {
+    write_file("team/sensors/p.csv", "bar,volts\n0,1\n1,2\n3.1,3\n2.9,3\n6,4\n10,5\n15,6\n")
+    for (name, entries, accuracy) in [("blue", 4, 0.3), ("green", 4, 0.35), ("red", 6, 0.1)] {
+      write_car(name, entries, [fitted("quadratic", channel_json("oil", "p", 2, accuracy))])
+    }
+
+    stdout = """
+      blue: 0 of 1 channels within accuracy, 4 of 4 entries used
+        MISS oil: off by up to 0.250000 bar, plus scatter of 0.100000 at line 4, where 0.3 is allowed; needs 6 entries, and has 4
+      green: 1 of 1 channels within accuracy, 4 of 4 entries used
+      red: 1 of 1 channels within accuracy, 6 of 6 entries used
+
+      """
+    expect run_command("team out") == CommandResult { exit_code: 1, stdout }
+  })
+}
+
+test "a thermistor is fitted on its axes, and each channel has its own fit" with scenarios {
+  coolant = fitted("line", channel_json("coolant", "n", decimals: 1, accuracy: 0.5))
+  air = fitted("quadratic", channel_json("air", "n", decimals: 0, accuracy: 0.3))
+  brake = fitted("cubic", channel_json("brake", "p", decimals: 0, accuracy: 0.2))
+  pull_up = `"pull_up", "ohms": 1000, "supply_volts": 5`
+  amplifier = `"amplifier", "gain": 1, "offset_volts": -1000`
+  with_teams(() => {
+    write_file(
+      "team/sensors/n.csv",
+      "degC,ntc_ohms\n0,5896\n20,2500\n40,1175\n60,596\n80,323\n100,187\n",
+    )
+    write_file(
+      "team/sensors/p.csv",
+      "bar,volts\n1,1001\n8,1002\n27.25,1003\n26.75,1003\n64,1004\n125,1005\n216,1006\n",
+    )
+    thermistors = [coolant, air][..].map(channel => channel.replace(`"direct"`, pull_up))
+    write_car("blue", 4, thermistors, `"adc_bits": 2, "reference_volts": 5`)
+    write_car(
+      "red",
+      2,
+      [brake.replace(`"direct"`, amplifier)],
+      `"adc_bits": 2, "reference_volts": 4`,
+    )
+
+    stdout = """
+      blue: 0 of 2 channels within accuracy, 4 of 4 entries used
+        MISS coolant: off by up to 0.029527 degC, plus scatter of 0.590360 at line 7, where 0.5 is allowed; the scatter alone is more than that
+        MISS air: off by up to 0.493884 degC, plus scatter of 0.093424 at line 6, where 0.3 is allowed; no table can meet that with decimals set to 0
+      red: 0 of 1 channels within accuracy, 2 of 2 entries used
+        MISS brake: off by up to 0.000000 bar, plus scatter of 0.250000 at line 4, where 0.2 is allowed; the scatter alone is more than that
+
+      """
+    expect run_command("team out") == CommandResult { exit_code: 1, stdout }
+  })
+}
+
 fn expect_refusal(arguments: Str, message: Str) {
   expect run_command(arguments) == CommandResult { exit_code: 2, stderr: "caltables: {message}\n" }
   expect blue_files("out") == [none, none, none]
@@ -244,6 +357,37 @@ test "a mistake in a sensor's file is named" with scenarios {
   with_teams(() => {
     write_file("team/sensors/p.csv", "bar,volts\n0,4\n4,five\n")
     expect_refusal("team out", "team/sensors/p.csv: line 3: expected two numbers")
+  })
+}
+
+test "a noisy sweep is refused for a channel with no fit, and one is suggested" with scenarios {
+  with_teams(() => {
+    write_file("team/sensors/p.csv", noisy_sweep)
+    oil = fitted("line", channel_json("oil", "p", decimals: 3, accuracy: 0.02))
+    write_car("blue", 4, [oil, channel_json("fuel", "p", decimals: 3, accuracy: 0.02)], twelve_bits)
+    reason = "lines 2 and 11: the signal must keep rising, or keep falling, with the value. "
+      + `If that's noise, give channel fuel a "fit" of "line", "quadratic" or "cubic"`
+    expect_refusal("team out", "team/sensors/p.csv: {reason}")
+  })
+}
+
+test "a fit that turns, or has too few rows apart, is refused with its channel" with scenarios {
+  (fit, rows, message) = each(
+    (
+      "quadratic",
+      "1,1\n0,2\n1,3\n4,4\n9,5\n16,6",
+      "team/cars/blue.json: channel oil: its fitted curve changes direction, so it needs another fit or more rows",
+    ),
+    (
+      "cubic",
+      "0,1\n0.2,1.1\n5,3.5\n5.2,3.6\n9.8,5.9\n10,6",
+      "team/sensors/p.csv: channel oil: a cubic fit needs 4 rows whose signals all differ by more than 5% of their range",
+    ),
+  )
+  with_teams(() => {
+    write_file("team/sensors/p.csv", "bar,volts\n{rows}\n")
+    write_car("blue", 6, [fitted(fit, channel_json("oil", "p", decimals: 1, accuracy: 1.0))])
+    expect_refusal("team out", message)
   })
 }
 
