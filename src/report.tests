@@ -1,4 +1,6 @@
+import random
 import ./bench
+import ./fitting { Fit }
 
 // A count is a volt, so the curves can be worked out by hand.
 const description = `
@@ -94,4 +96,30 @@ test "a miss with scatter names its line, and says whether any table could help"
     "  MISS oil, main: off by up to 0.050000 {scatter}, where 0.05 is allowed; the scatter alone is more than that",
     "  MISS fuel: off by up to 0.250000 {scatter}, where 0.1 is allowed; no table can meet that with decimals set to 0",
   ]
+}
+
+// Each is a level, and how far its signal strays. A level's rows never reach the next one's.
+type Strays = List<(u8, i8)> where it.size <= 20
+
+test "the order of a bench's rows changes no table, threshold or scatter" (
+  strays: Strays,
+  fit: Fit?,
+  seed: u32,
+) {
+  var rows: List<Text> = ["0,1.1", "3,4.1", "7,8.1", "12,13.1"], rng = random.new(seed)
+  for (level, stray) in strays {
+    rows.push("{level % 13},{F64(level % 13) + 1.1 + F64(stray) / 1000.0}")
+  }
+
+  var described = car.parse(description)
+  for edit channel in described.channels { channel.fit = fit }
+
+  [before, after] = List.filled_by(2, _ => {
+    rng.shuffle(edit rows)
+    sensor = bench.parse("bar,volts\n{rows.join("\n")}", fit)
+    described.plan([sensor, sensor, sensor])
+  }) else panic("there are two plans")
+
+  expect tables(after) == tables(before) and faults(after) == faults(before)
+  expect after.channels[0].scatter.difference == before.channels[0].scatter.difference
 }

@@ -38,3 +38,15 @@ test "a thermistor's scatter is in degrees, and not on its axes" {
 test "a row where the curve has no value is refused, and not passed over" {
   expect scatter_in("0,0\n1,1e-320\n2,1") fails bench.Problem.far_from_curve(2)
 }
+
+test "with a fit, the rows at the very ends count too" {
+  // The line is 2 bar a volt.
+  rows = each("0.3,1\n-0.1,1\n-0.1,1\n-0.1,1\n10,6", "10.3,6\n9.9,6\n9.9,6\n9.9,6\n0,1")
+  expect bench.parse("bar,volts\n{rows}", :line).scatter == Scatter { difference: 300_000, line: 2 }
+}
+
+test "a thermistor's fit that reaches a 1/T of zero at a row is refused" {
+  // At even steps, a line through a, b and c starts at (5a + 2b - c) / 6.
+  rows = "700,1\n700,2\n100,4"
+  expect bench.parse("K,ntc_ohms\n{rows}", :line) fails bench.Problem.far_from_curve(2)
+}
