@@ -4,6 +4,7 @@
 The sensors are ideal, so the true value at each count has a formula. It's found here by running
 each circuit forward and bisecting, where the program runs it backward. A sensor that bends is only
 known at its measurements, so between those it's read from a spline, which is also our own.
+A noisy bench is fitted here in exact fractions, by the normal equations.
 """
 import bisect
 import csv
@@ -13,6 +14,7 @@ import os
 import random
 import re
 import subprocess
+from fractions import Fraction
 
 
 def thermistor_ohms(degrees):
@@ -60,6 +62,39 @@ BENT_WIRINGS = [
 ]
 
 
+# Each noisy bench's ideal sensor, its noise in the sensor's unit, and the fits that it's used with.
+# With none, only the signal is noisy, so that the values repeat.
+NOISY = {
+    "noisy-ntc": ("bent-ntc", 0.05, ["line", "quadratic", "cubic"]),
+    "noisy-pt200": ("pt200", 0.3, ["quadratic", "cubic"]),
+    "noisy-boost": ("boost", 0.002, ["line", "cubic"]),
+    "repeated-ntc": ("bent-ntc", 0.1, [None]),
+    "repeated-boost": ("boost", 0.003, [None]),
+}
+
+
+def make_benches(rng):
+    """Maps each sensor to its header and its rows, which are a value and a signal."""
+    benches = {
+        name: (header, [(value, signal_of(value)) for value in measured])
+        for name, (header, measured, signal_of) in SENSORS.items()
+    }
+    for name, (ideal, noise, fits) in NOISY.items():
+        header, measured, signal_of = SENSORS[ideal]
+        value_noise = 0 if fits == [None] else noise
+        rows = [
+            (value + rng.gauss(0, value_noise), signal_of(value + rng.gauss(0, noise)))
+            for value in measured
+            for _ in range(rng.randint(2, 5))
+        ]
+        rng.shuffle(rows)
+        benches[name] = (header, rows)
+    return benches
+
+
+BENCHES = make_benches(random.Random(2))
+
+
 def pin_volts(circuit, signal):
     kind = circuit["type"]
     if kind in ("pull_up", "pull_down"):
@@ -103,38 +138,88 @@ def monotone_cubic(points):
     return at
 
 
-def law_from_bench(sensor):
-    """Returns the function from a signal to a value that a sensor's measurements give."""
-    header, measured, signal_of = SENSORS[sensor]
-    if header != "degC,ntc_ohms":
-        return monotone_cubic((signal_of(value), value) for value in measured)
-    spline = monotone_cubic((math.log(signal_of(t)), 1 / (t + 273.15)) for t in measured)
-    return lambda ohms: 1 / spline(math.log(ohms)) - 273.15
+def least_squares(points, degree):
+    """Returns the polynomial of that degree that's closest to the points."""
+    exact = [(Fraction(x), Fraction(y)) for x, y in points]
+    powers = range(degree + 1)
+    rows = [
+        [sum(x ** (i + j) for x, _ in exact) for j in powers] + [sum(y * x**i for x, y in exact)]
+        for i in powers
+    ]
+    for i in powers:
+        pivot = [cell / rows[i][i] for cell in rows[i]]
+        rows = [[cell - row[i] * by for cell, by in zip(row, pivot)] for row in rows]
+        rows[i] = pivot
+    weights = [float(row[-1]) for row in rows]
+    return lambda x: sum(weight * x**i for i, weight in enumerate(weights))
 
 
-def true_values(logger, channel):
-    """Maps each count that should be in range to its true value."""
-    _, measured, signal_of = SENSORS[channel["sensor"]]
+def law_from_bench(channel):
+    """Returns the function from a signal to a value that a channel's bench gives, and its ends."""
+    header, rows = BENCHES[channel["sensor"]]
+    is_ntc = header == "degC,ntc_ohms"
+    points = [(signal, value) for value, signal in rows]
+    if is_ntc:
+        points = [(math.log(ohms), 1 / (degrees + 273.15)) for ohms, degrees in points]
+    if "fit" in channel:
+        curve = least_squares(points, {"line": 1, "quadratic": 2, "cubic": 3}[channel["fit"]])
+    else:
+        repeats = {level: [x for x, y in points if y == level] for _, level in points}
+        points = [(sum(xs) / len(xs), level) for level, xs in repeats.items()]
+        curve = monotone_cubic(points)
+    ends = [min(points)[0], max(points)[0]]
+    if is_ntc:
+        return lambda ohms: 1 / curve(math.log(ohms)) - 273.15, [math.exp(end) for end in ends]
+    return curve, ends
+
+
+def true_scatter(channel):
+    """Returns a channel's scatter in millionths, and its line as the sheet gives it."""
+    if channel["sensor"] not in NOISY:
+        return 0, "-"
+    law, (low, high) = law_from_bench(channel)
+    differences = {
+        line: round(abs(value - law(signal)) * 1e6)
+        for line, (value, signal) in enumerate(BENCHES[channel["sensor"]][1], 2)
+        if "fit" in channel or low <= signal <= high
+    }
+    line = max(differences, key=differences.get)
+    return differences[line], str(line)
+
+
+def at_each_count(logger, circuit, signal_of, ends):
+    """Maps each count that should be in range to the input between these ends that gives it."""
     counts = 2 ** logger["adc_bits"]
 
     def count_of(value):
-        return pin_volts(channel["circuit"], signal_of(value)) / logger["reference_volts"] * counts
+        return pin_volts(circuit, signal_of(value)) / logger["reference_volts"] * counts
 
     def value_of(count):
         below, above = ends
-        for _ in range(34):
+        for _ in range(44):
             middle = (below + above) / 2
             below, above = (middle, above) if count_of(middle) < count else (below, middle)
         return (below + above) / 2
 
-    ends = sorted([measured[0], measured[-1]], key=count_of)
+    ends = sorted(ends, key=count_of)
     first = max(math.ceil(count_of(ends[0])), 1)
     last = min(math.floor(count_of(ends[1])), counts - 2)
-    physics = {count: value_of(count) for count in range(first, last + 1)}
+    return {count: value_of(count) for count in range(first, last + 1)}
+
+
+def true_values(logger, channel):
+    """Maps each count that should be in range to its true value."""
+    if channel["sensor"] in NOISY:
+        law, ends = law_from_bench(channel)
+        signals = at_each_count(logger, channel["circuit"], lambda signal: signal, ends)
+        return {count: law(signal) for count, signal in signals.items()}
+
+    _, measured, signal_of = SENSORS[channel["sensor"]]
+    physics = at_each_count(logger, channel["circuit"], signal_of, [measured[0], measured[-1]])
     if channel["sensor"] not in BENT:
         return physics
 
-    law = law_from_bench(channel["sensor"])
+    law, _ = law_from_bench(channel)
     curve = {count: law(signal_of(value)) for count, value in physics.items()}
     assert max(abs(curve[count] - physics[count]) for count in curve) < BENT[channel["sensor"]]
     return curve
@@ -158,12 +243,15 @@ def read_rows(path):
         return list(csv.DictReader(file))
 
 
-def audit_remedy(channel, truths, entries, sheet):
+def audit_remedy(channel, truths, allowance, entries, sheet):
     """Checks what the sheet says would cure a miss, and returns the entries that it asks for."""
     remedy = re.search(f"MISS {channel['name']}: .*; (.*)", sheet)[1]
+    if allowance < 0:
+        assert remedy == "the scatter alone is more than that"
+        return None
     scale = 10 ** channel["decimals"]
     finest = max(abs(round(truth * scale) / scale - round(truth, 6)) for truth in truths.values())
-    if round(finest, 6) > channel["accuracy"]:
+    if round(finest * 1e6) > allowance:
         assert remedy == f"no table can meet that with decimals set to {channel['decimals']}"
         return None
     needs, has = map(int, re.fullmatch(r"needs (\d+) entries, and has (\d+)", remedy).groups())
@@ -173,7 +261,8 @@ def audit_remedy(channel, truths, entries, sheet):
 
 def gap_lines(channel):
     """Returns the line that a channel should get for each wide gap in its bench."""
-    header, measured, _ = SENSORS[channel["sensor"]]
+    header, rows = BENCHES[channel["sensor"]]
+    measured = sorted({round(value, 6) for value, _ in rows})
     places, unit = channel["decimals"], header.split(",")[0]
     return [
         f"  GAP {channel['name']}: nothing measured from {low:.{places}f} to {high:.{places}f} {unit}"
@@ -210,11 +299,17 @@ def audit_car(name, car, printed):
         assert abs(reported - max(errors.values())) < 1e-6, key
         assert abs(reported - errors[int(sheet_rows[key]["at count"])]) < 1e-6, key
 
-        is_miss = reported > channel["accuracy"]
+        scatter, line = true_scatter(channel)
+        assert sheet_rows[key]["fit"] == channel.get("fit", "none"), key
+        assert sheet_rows[key]["scatter"] == f"{scatter / 1e6:.6f}", key
+        assert sheet_rows[key]["at line"] == line, key
+
+        allowance = round(channel["accuracy"] * 1e6) - scatter
+        is_miss = round(reported * 1e6) > allowance
         assert sheet_rows[key]["result"] == ("MISS" if is_miss else "ok"), key
         assert (f"MISS {key}:" in sheet) == (f"MISS {key}:" in printed) == is_miss, key
         misses.append(is_miss)
-        needs = audit_remedy(channel, truths, len(rows), sheet) if is_miss else len(rows)
+        needs = audit_remedy(channel, truths, allowance, len(rows), sheet) if is_miss else len(rows)
         wanted += needs or 2
         is_short |= is_miss and needs is not None
 
@@ -253,12 +348,25 @@ def make_bent_car(name, rng, bits, entries):
     return {"logger": logger, "channels": channels}
 
 
+def make_noisy_car(name, rng, bits, entries):
+    channels = []
+    for sensor, (ideal, noise, fits) in NOISY.items():
+        circuit = rng.choice([circuit for each, circuit in BENT_WIRINGS if each == ideal])
+        decimals = rng.choice([2, 3] if ideal == "boost" else [0, 1])
+        accuracy = round(noise * rng.choice([1, 3, 4, 6, 60]), 6)
+        wiring = {"name": f"{name}-{sensor}", "sensor": sensor, "circuit": circuit}
+        fit = {"fit": rng.choice(fits)} if fits != [None] else {}
+        channels.append({**wiring, **fit, "decimals": decimals, "accuracy": accuracy})
+    logger = {"adc_bits": bits, "reference_volts": rng.choice([3.3, 5]), "table_entries": entries}
+    return {"logger": logger, "channels": channels}
+
+
 def write_team(cars):
     os.makedirs("team/sensors")
     os.makedirs("team/cars")
-    for name, (header, measured, signal_of) in SENSORS.items():
+    for name, (header, rows) in BENCHES.items():
         with open(f"team/sensors/{name}.csv", "w") as file:
-            print(header, *(f"{value},{signal_of(value)}" for value in measured), sep="\n", file=file)
+            print(header, *(f"{value},{signal}" for value, signal in rows), sep="\n", file=file)
     for name, car in cars.items():
         with open(f"team/cars/{name}.json", "w") as file:
             json.dump(car, file)
@@ -273,6 +381,9 @@ def main():
     for i in range(12):
         bits, entries = rng.choice([8, 10, 12]), rng.choice([8, 40, 120, 400])
         cars[f"bent{i}"] = make_bent_car(f"bent{i}", rng, bits, entries)
+    for i in range(12):
+        bits, entries = rng.choice([8, 10, 12]), rng.choice([10, 30, 120])
+        cars[f"noisy{i}"] = make_noisy_car(f"noisy{i}", rng, bits, entries)
     write_team(cars)
 
     run = subprocess.run([os.environ["PROGRAM"], "team", "out"], capture_output=True, text=True)
@@ -280,6 +391,8 @@ def main():
     misses = [miss for name, car in cars.items() for miss in audit_car(name, car, run.stdout)]
     assert True in misses and False in misses
     assert "; needs" in run.stdout and "; no table" in run.stdout and "  GAP " in run.stdout
+    for remedy in ["needs", "no table", "the scatter alone"]:
+        assert re.search(f"plus scatter .*; {remedy}", run.stdout), remedy
 
 
 main()
