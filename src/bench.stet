@@ -2,7 +2,7 @@
 import csv
 import ./fitting { Fit, Polynomial }
 import ./gaps { BenchValue }
-import ./law { Axes, Law, Shape }
+import ./law { Axes, Law }
 import ./scatter { Scatter }
 import ./spline { Point, Spline }
 
@@ -33,6 +33,15 @@ pub type Bench {
   pub readonly rows: ProofOnly<List<Measurement>>,
 }
   claim scatter.is_scatter(@scatter, @rows, @law)
+  claim if @fit is none { @law.shape is :spline(_) } else { is_fitted_across(@law, @rows) }
+
+// A fit runs from the lowest signal in any row to the highest, so every row counts for scatter.
+spec fn is_fitted_across(law: Law, rows: [Measurement]) -> Bool {
+  law.shape is :polynomial(polynomial)
+    and (every row in rows { law.covers(row.signal) })
+    and (any row in rows { law.axes.x_of(row.signal) == polynomial.low })
+    and any row in rows { law.axes.x_of(row.signal) == polynomial.high }
+}
 
 pub type Problem =
   | bad_header
@@ -84,7 +93,7 @@ fn to_millionths(value: Measured) -> BenchValue {
 }
 
 // One row of the file. x is its signal, on the law's axis.
-pub data Measurement { line: Int, value: Measured, signal: Measured, x: F64 }
+pub data Measurement { line: Int, value: Measured, signal: Measured, x: Measured }
 
 pub fn parse(text: Str, fit: Fit? = none) -> Bench {
   claim if succeeds { result.fit == fit }
@@ -98,13 +107,15 @@ pub fn parse(text: Str, fit: Fit? = none) -> Bench {
 
   var measurements = List<Measurement>()
   while reader.next() {
+    invariant every each in measurements { identical(F64(each.x), axes.x_of(each.signal)) }
+
     measurements.push(parse_row(reader.row, reader.line, signal, axes))
   }
 
   if measurements.all(each => each.value == measurements[0].value) { fail Problem.too_few_values }
   values = measurements.map(each => to_millionths(each.value))
   measurements.sort_by(each => each.x)
-  law = Law { axes, shape: shape_of(measurements, axes, fit) }
+  law = law_of(measurements, axes, fit)
   found = scatter.measure(measurements, law) catch e { fail Problem.far_from_curve(e.line) }
   Bench { unit, signal, values, fit, law, scatter: found, rows: proof_only(measurements) }
 }
@@ -119,7 +130,7 @@ fn parse_row(cells: [Text], line: Int, signal: Signal, axes: Axes) -> Measuremen
     fail Problem.impossible_row(line)
   }
 
-  Measurement { line, value, signal: measured, x: axes.x_of(measured) }
+  Measurement { line, value, signal: measured, x: Measured(axes.x_of(measured)) }
 }
 
 fn parse_number(cell: Str, line: Int) -> Measured {
@@ -128,11 +139,22 @@ fn parse_number(cell: Str, line: Int) -> Measured {
   Measured.of(number) else fail Problem.huge_row(line)
 }
 
-// A fit takes every row as it is, in or out of order.
-fn shape_of(by_x: [Measurement], axes: Axes, fit: Fit?) -> Shape {
-  chosen = fit else return :spline(Spline.through(points_of(by_x, axes)))
+fn law_of(by_x: [Measurement], axes: Axes, fit: Fit?) -> Law {
+  proved require every each in by_x { identical(F64(each.x), axes.x_of(each.signal)) }
+  claim if succeeds {
+    if fit is none { result.shape is :spline(_) } else { is_fitted_across(result, by_x) }
+  }
+
+  chosen = fit else return Law { axes, shape: :spline(Spline.through(points_of(by_x, axes))) }
+
+  // A fit takes every row as it is, even where the signal stalls or turns back.
   points = by_x.map(each => Point { x: each.x, y: axes.y_of(each.value) })
-  :polynomial(Polynomial.fitted(points, chosen) else fail Problem.too_few_signals(chosen))
+  polynomial = Polynomial.fitted(points, chosen) else fail Problem.too_few_signals(chosen)
+  prove every point in points { point.x.is_finite() }
+  prove every i in 0..by_x.size { polynomial.low <= points[i].x <= polynomial.high }
+  prove -1e9 <= polynomial.low and polynomial.high <= 1e9
+  prove every each in by_x { polynomial.covers(each.x) }
+  Law { axes, shape: :polynomial(polynomial) }
 }
 
 // Returns a point for each value that was measured, in order of x. Repeats are averaged.

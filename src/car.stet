@@ -138,7 +138,7 @@ pub proof fn with_enough_entries_no_miss_is_avoidable(plan: Plan, other: Calibra
       other.worst.error + each.scatter.difference > each.channel.accuracy.units
     }
   } by {
-    measure.error_is_within_reach(other, other.worst.error)
+    measure.error_is_within_reach(other, each.channel.accuracy.units - each.scatter.difference)
   }
 }
 

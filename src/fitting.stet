@@ -26,6 +26,12 @@ fn Term.next_basis(self, t: F64, basis: F64, before: F64) -> F64 {
 // Returns none unless enough of the points are well apart. Every sum is exact, so the order of the
 // points doesn't change even the last bit.
 pub fn Polynomial.fitted(points: [Point], fit: Fit) -> Polynomial? {
+  claim if result is some(polynomial) and every point in points { point.x.is_finite() } {
+    (every point in points { polynomial.low <= point.x <= polynomial.high })
+      and (any point in points { point.x == polynomial.low })
+      and any point in points { point.x == polynomial.high }
+  }
+
   xs = points.map(point => point.x).sorted()
   (low, high) = (try xs.first(), try xs.last())
   if count_well_apart(xs) < fit.least_points { return none }

@@ -30,6 +30,22 @@ pub fn measure(rows: [Measurement], law: Law) -> Scatter {
   scatter
 }
 
+// For one law, the scatter doesn't depend on which line each row is on.
+pub proof fn order_is_ignored(law: Law, these: [Measurement], those: [Measurement]) {
+  require has_all(these, those) and has_all(those, these)
+  claim if measure(these, law) returns ours and measure(those, law) returns theirs {
+    ours.difference == theirs.difference
+  }
+}
+
+spec fn has_all(rows: [Measurement], others: [Measurement]) -> Bool {
+  every other in others {
+    any row in rows {
+      identical(row.value, other.value) and identical(row.signal, other.signal)
+    }
+  }
+}
+
 // No row that counts is farther off, and the row that's named is the earliest that's as far.
 pub spec fn is_scatter(scatter: Scatter, rows: [Measurement], law: Law) -> Bool {
   (every row in rows {
