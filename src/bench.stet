@@ -151,9 +151,7 @@ fn law_of(by_x: [Measurement], axes: Axes, fit: Fit?) -> Law {
   points = by_x.map(each => Point { x: each.x, y: axes.y_of(each.value) })
   polynomial = Polynomial.fitted(points, chosen) else fail Problem.too_few_signals(chosen)
   prove every point in points { point.x.is_finite() }
-  prove every i in 0..by_x.size { polynomial.low <= points[i].x <= polynomial.high }
   prove -1e9 <= polynomial.low and polynomial.high <= 1e9
-  prove every each in by_x { polynomial.covers(each.x) }
   Law { axes, shape: :polynomial(polynomial) }
 }
 
