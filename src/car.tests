@@ -70,3 +70,45 @@ test "a car that can't be planned is refused" {
     `{"logger": {"adc_bits": 8, "reference_volts": 5, "table_entries": 6}, "channels": []}`
   ) fails Problem.no_channels
 }
+
+// A count is a millivolt.
+const one_channel = `
+  {
+    "logger": {"adc_bits": 10, "reference_volts": 1.024, "table_entries": 6},
+    "channels": [
+      {"name": "oil", "sensor": "p", "circuit": {"type": "direct"}, "decimals": 2, "accuracy": 1}
+    ]
+  }
+  `
+
+// Each is a whole number of bar, and how far its signal strays.
+type Strays = List<(u8, i8)> where it.size <= 12
+
+test "a channel that's ok reads every row in its range to within its accuracy" (
+  strays: Strays,
+  fit: Fit?,
+  leeway: u8,
+) {
+  rows = ([(u8(0), i8(0)), (u8(2), i8(0)), (u8(5), i8(0)), (u8(8), i8(0))][..] + strays).map(
+    each => {
+      bar = Int(each.0) % 9
+      (bar, 100 + 60 * bar + 5 * bar * bar + Int(each.1) / 16)
+    }
+  )
+
+  text = rows.map(((bar, count)) => "{bar},0.{count.zero_pad(3)}\n").join("")
+  var car = parse(one_channel)
+  car.channels[0].fit = fit
+  car.channels[0].accuracy = Accuracy(curve.Amount.units(2_000 * (1 + Int(leeway))))
+  plan = car.plan([bench.parse("bar,volts\n{text}", fit)])
+  if not plan.misses().is_empty() { return }
+
+  for (bar, count) in rows {
+    shown = plan.channels[0].share.calibration.table.reading(Count(count)) else {
+      expect fit is none and (bar == 0 or bar == 8)
+      continue
+    }
+
+    expect (shown * 10_000 - bar * 1_000_000).abs() <= car.channels[0].accuracy.units
+  }
+}
