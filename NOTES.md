@@ -1,9 +1,11 @@
 # Notes
 
 ## Open question about the spec
-- **Is the scatter taken off what an impossible accuracy counts as?** We don't take it off: for spare
-  entries, the table's error is weighed against half a step or the scatter, whichever is larger.
-  Taking it off would often leave zero, and that channel would get spare entries ahead of all others.
+- **What if a channel's `range` goes beyond what its bench and its logger cover?** Then no run of
+  counts reaches both ends, and the ticket doesn't say what to do. We refuse the channel, with exit
+  code 2 and the values that its counts do reach. Extrapolating would break rule 3, and cutting the
+  range would raise faults at values that the car is said to see. A range that ends just where the
+  bench does is refused too, unless a count falls on that end.
 
 ## Rules that must always hold
 1. The worst error on the sheet is the worst that the logger makes at any count in range, in its
@@ -21,6 +23,12 @@
 11. The scatter on the sheet is the largest difference, over every row that counts, from the curve
     that the channel's table was made for.
 12. The order of a bench's rows changes no table, threshold or scatter.
+13. A channel with a range gives no reading outside its run of counts. That's the shortest run whose
+    values on the curve, to the nearest millionth, reach from the low end or below to the high end
+    or above. Its table, thresholds, worst error and share of the entries all go by that run.
+14. A range never changes the curve's value at a count, the scatter or a GAP line.
+15. A channel that's refused without a range is refused with one too.
+16. A car with no range has the same files and lines as it had before there were ranges.
 
 ## Other rules
 - The logger has unsigned 16-bit counts and signed 16-bit values, and the arithmetic in README.md.
@@ -48,8 +56,9 @@
   or the channel has a fit.
 - A channel is refused if floating point makes its curve change direction, which takes a nearly level
   curve and measurements of wildly different sizes, such as 4 beside 9e8.
-- A bench range that reaches an end of the converter's is cut there. The sheet notes it, and it isn't
-  a miss.
+- A bench range that reaches an end of the converter's is cut there. That isn't a miss. The sheet
+  notes it, unless the channel has a `range`, of which nothing is ever cut.
+- A `range` of `null` is refused like anything else that isn't two numbers.
 - To look for a wide gap, each of a bench's values is first rounded to the nearest millionth of its
   unit, and those that then match count as one. The comparison with 55% is exact from there.
 - A gap is the bench's, so it's named in full even if the channel's range is cut short of it.
@@ -61,8 +70,8 @@
 - Spare entries go to whichever channel has the most error for what the scatter leaves of its
   accuracy. If that's zero, any error puts it first, and between equals the one that's listed earlier
   is first. Entries that would help no channel are left unused. Here, an accuracy that no table can
-  meet counts as half a step of the channel's decimals or the scatter, whichever is larger, though
-  its MISS line and the sheet show what was asked for.
+  meet counts as half a step of the channel's decimals or the scatter, whichever is larger, and the
+  scatter isn't taken off that. Its MISS line and the sheet still show what was asked for.
 - "Needs N entries" is the fewest that the search found, which may be a little above the least. So
   with no entry to spare, a channel can narrowly miss where some table wouldn't.
 - A car needs at least one channel, and its channels need different names. Unknown fields are refused.
