@@ -2,13 +2,14 @@
 import json { Json }
 import ./bench { Bench, Label }
 import ./circuit { Circuit, Positive }
-import ./curve { Bits, Converter, Decimals }
+import ./curve { Amount, Bits, Converter, Curve, Decimals }
 import ./fitting { Fit }
 import ./gaps { Gap }
 import ./logger { Count }
 import ./measure { Calibration }
 import ./scatter { Scatter }
 import ./sharing { Accuracy, Demand, Share }
+import ./working_range { Range }
 
 pub data Logger { adc_bits: Bits, reference_volts: Positive, table_entries: Int }
 
@@ -19,6 +20,7 @@ pub data Channel {
   circuit: Circuit,
   decimals: Decimals,
   accuracy: Accuracy,
+  range: Range?,
 }
 
 pub data Car { logger: Logger, channels: List<Channel> }
@@ -31,6 +33,7 @@ pub type Problem =
   | repeated_name(Label)
   | too_few_entries(least: Int)
   | in_channel(name: Label, problem: curve.Problem)
+  | range_not_reached(name: Label, lowest: Amount, highest: Amount)
 
 pub fn Problem.message(self) -> Text {
   match self {
@@ -39,6 +42,9 @@ pub fn Problem.message(self) -> Text {
     :too_few_entries(least) =>
       "table_entries must be at least {least}, which is two for each channel"
     :in_channel(name, problem) => "channel {name}: {problem.message}"
+    :range_not_reached(name, lowest, highest) =>
+      "channel {name}: its range goes beyond what its bench and its logger cover, which is "
+        + "{lowest.text().without_trailing_zeros()} to {highest.text().without_trailing_zeros()}"
   }
 }
 
@@ -185,7 +191,18 @@ fn Channel.demand(self, sensor: Bench, logger: Logger) -> Demand {
     fail Problem.in_channel(@name, problem)
   }
 
-  Demand { curve: combined, accuracy: @accuracy, scatter: sensor.scatter.difference }
+  Demand { curve: @part_used(combined), accuracy: @accuracy, scatter: sensor.scatter.difference }
+}
+
+// The whole curve is made first, so a range can't change it, or hide what would have it refused.
+fn Channel.part_used(self, take whole: Curve) -> Curve {
+  proved require whole.goes_one_way()
+
+  range = @range else return whole
+  working_range.narrow(whole, range) else {
+    (lowest, highest) = whole.extent()
+    fail Problem.range_not_reached(@name, Amount.units(lowest), Amount.units(highest))
+  }
 }
 
 pub fn Plan.entries_used(self) -> Int { @channels.sum(each => each.share.entries()) }

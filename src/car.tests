@@ -46,6 +46,41 @@ test "a field that's wrong is named" {
   panic("{bad} was accepted")
 }
 
+fn with_range(range: Str) -> Text {
+  sample.replace(`"decimals": 1`, "\"range\": {range}, \"decimals\": 1")
+}
+
+test "a range is read exactly, however its numbers are written" {
+  written = each("[-20, 0.000001]", "[ -20.000000 ,\n0.000001 ]", "[-2E+1,1e-6]")
+  expect parse(with_range(written)).channels[0].range == Range { low: -20, high: 0.000001 }
+}
+
+test "a range must be two numbers of at most six places, with the first below the second" {
+  wrong_shape = ["null", "70", `"0 to 70"`, `{"low": 0, "high": 70}`, "[]", "[0]", "[0, 35, 70]"]
+  wrong_ends = [`["0", 70]`, `[0, "70"]`, "[0, null]", "[0.0000001, 70]", "[0, 1e999]"]
+  bad = each(wrong_shape[..] + wrong_ends + ["[70, 70]", "[70, 0]"])
+  expect parse(with_range(bad)) fails json.Error { path: "channels[0].range", .. }
+}
+
+test "a range can't be beyond what the bench and the logger cover" {
+  // The bench is from 0 to 10 bar, and its outermost counts fall a little inside that.
+  expect plan_of(with_range("[0.019531, 9.980469]")) succeeds
+  beyond = each("[0.01953, 5]", "[5, 9.98047]", "[0, 10]", "[20, 30]")
+  expect plan_of(with_range(beyond)) fails Problem.range_not_reached("oil", 0.019531, 9.980469)
+}
+
+test "a channel that's refused without a range is refused with one" {
+  (rows, fit, problem) = each<(Text, Fit?, curve.Problem)>(
+    ("volts\n0,1\n1,2\n2,3\n4000,4", none, :value_too_large),
+    ("volts\n1,1\n0,2\n1,3\n4,4", :quadratic, :fit_turns_back),
+    ("ohms\n0,1\n9,2", none, :wrong_circuit),
+  )
+  var car = parse(each(sample, with_range("[1.2, 1.5]")))
+  car.channels[0].fit = fit
+  sensors = [bench.parse("bar,{rows}", fit), bench.parse("bar,volts\n0,1\n9,2")]
+  expect car.plan(sensors) fails Problem.in_channel("oil", found) and found == problem
+}
+
 test "a misspelled field is refused, even where the right one has a default" {
   wired = sample.replace(`"direct"`, `"amplifier", "gain": 1, "offset_volts": 0.1`)
   expect parse(wired) succeeds

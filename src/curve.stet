@@ -36,15 +36,23 @@ pub fn Converter.top_count(self) -> Count { Count((1 << @bits) - 1) }
 
 fn Converter.volts_at(self, count: Int) -> F64 { F64(count) * @reference_volts / F64(1 << @bits) }
 
-// truths[i] is the true value at count first + i. Those counts are the calibrated range.
+// truths[i] is the true value at count first + i. Those counts are the calibrated range, or the
+// run of it that a channel's working range needs.
 pub data Curve {
   first: Count,
   truths: List<Millionths>,
   step: Step,
-  is_clipped: Bool = false,  // The bench's range reaches an end of the converter's.
+  // The range was cut where the bench's reaches an end of the converter's.
+  is_clipped: Bool = false,
 } where truths.size >= 2 and Int(first) + truths.size <= 65_536
 
 pub fn Curve.last(self) -> Count { Count(Int(@first) + @truths.size - 1) }
+
+// The true values at the curve's two ends, lowest first.
+pub fn Curve.extent(self) -> (Millionths, Millionths) {
+  (first, last) = (@truths[0], @truths[@truths.size - 1])
+  (min(first, last), max(first, last))
+}
 
 // Whether the true value never changes direction.
 pub spec fn Curve.goes_one_way(self) -> Bool {

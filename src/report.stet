@@ -127,11 +127,9 @@ fn accuracy_text(planned: PlannedChannel) -> Text {
   planned.channel.accuracy.text().without_trailing_zeros()
 }
 
-// The true values at the two ends of the range, lowest first.
 fn range_text(planned: PlannedChannel) -> Text {
-  truths = planned.share.calibration.curve.truths
-  (first, last) = (truths[0], truths[truths.size - 1])
-  "{value_text(min(first, last), planned)} to {value_text(max(first, last), planned)}"
+  (lowest, highest) = planned.share.calibration.curve.extent()
+  "{value_text(lowest, planned)} to {value_text(highest, planned)}"
 }
 
 fn value_text(millionths: Int, planned: PlannedChannel) -> Text {

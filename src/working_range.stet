@@ -1,9 +1,23 @@
 // Narrows a channel's curve to the values that its car will see.
+import json { RawJson }
 import ./curve { Amount, Curve }
 import ./logger { Count }
 
-// The low end and the high end, in the sensor's unit.
-pub type Range = (Amount, Amount) where it.0 < it.1, "its first number must be below its second"
+// In the sensor's unit.
+pub data Range { low: Amount, high: Amount } where low < high
+
+// A car gives it as [low, high]. Each is read as it was written, since JSON's own reader would take
+// an Amount in quotes too.
+pub Range is StandIn {
+  rejection = "must be two numbers of at most six decimal places, with the first below the second"
+
+  fn stand_in(self) -> List<RawJson> { [json.encode_raw(@low), json.encode_raw(@high)] }
+
+  fn from_stand_in(take ends: List<RawJson>) -> Range? {
+    [some(low), some(high)] = ends.map(end => Amount.read(end.text())) else return none
+    if low < high { Range { low, high } } else { none }
+  }
+}
 
 // Returns the shortest run of counts that reaches both ends of the range, or none if no run does.
 pub fn narrow(whole: Curve, range: Range) -> Curve? {
@@ -11,7 +25,7 @@ pub fn narrow(whole: Curve, range: Range) -> Curve? {
   claim (result is not none) == reaches(whole, range)
   claim if result is some(run) { is_run_for(run, whole, range) and run.goes_one_way() }
 
-  (low, high, truths) = (range.0.units, range.1.units, whole.truths)
+  (low, high, truths) = (range.low.units, range.high.units, whole.truths)
   (start, end) = if truths[0] <= truths[truths.size - 1] {
     (
       try truths.find_last_where(truth => truth <= low),
@@ -35,15 +49,17 @@ pub fn narrow(whole: Curve, range: Range) -> Curve? {
 
 // Whether the curve's values go from the low end or below to the high end or above.
 pub spec fn reaches(curve: Curve, range: Range) -> Bool {
-  (any truth in curve.truths { truth <= range.0.units })
-    and any truth in curve.truths { truth >= range.1.units }
+  (any truth in curve.truths { truth <= range.low.units })
+    and any truth in curve.truths { truth >= range.high.units }
 }
 
 // Whether `run` is a part of the whole curve that reaches both ends, and no shorter part does.
 pub spec fn is_run_for(run: Curve, whole: Curve, range: Range) -> Bool {
   is_part_of(run, whole) and reaches(run, range) and every i, below in whole.truths {
     every j, above in whole.truths {
-      if below <= range.0.units and above >= range.1.units { (i - j).abs() + 1 >= run.truths.size }
+      if below <= range.low.units and above >= range.high.units {
+        (i - j).abs() + 1 >= run.truths.size
+      }
     }
   }
 }

@@ -6,7 +6,7 @@ fn curve_with(values: [Int]) -> Curve {
 }
 
 fn counts_for(values: [Int], low: Amount, high: Amount) -> (Count, Count)? {
-  run = try narrow(curve_with(values), Range((low, high)))
+  run = try narrow(curve_with(values), Range { low, high })
   (run.first, run.last())
 }
 
