@@ -323,6 +323,93 @@ test "a thermistor is fitted on its axes, and each channel has its own fit" with
   })
 }
 
+fn ranged(range: Str, channel: Str) -> Text {
+  channel.replace(`"decimals"`, "\"range\": {range}, \"decimals\"")
+}
+
+const rising = "bar,volts\n0,1\n10,2\n30,3\n60,4\n100,5\n150,6\n"
+const falling = "bar,volts\n100,1\n50,2\n10,3\n-20,4\n-40,5\n-50,6\n"
+
+fn oil_with(range: Str) -> Text {
+  ranged(range, channel_json("oil", "p", decimals: 0, accuracy: 0.4))
+}
+
+test "a table and its thresholds cover the range, rounded outward" with scenarios {
+  (rows, range, first, last) = each(
+    (rising, "[10, 60]", 2, 4),
+    (rising, "[9, 61]", 1, 5),
+    (rising, "[9.999999, 60.000001]", 1, 5),
+    (rising, "[35, 40]", 3, 4),
+    (falling, "[-30, 10]", 3, 5),
+  )
+  with_teams(() => {
+    write_file("team/sensors/p.csv", rows)
+    write_car("blue", 10, [oil_with(range)])
+    stdout = "blue: 1 of 1 channels within accuracy, {last - first + 1} of 10 entries used\n"
+    expect run_command("team out") == CommandResult { stdout }
+
+    // Each count in the run needs an entry, with the value that was measured there.
+    var tables = "channel,unit,decimals,count,value\n"
+    for count in first..=last {
+      tables += "oil,bar,0,{count},{rows.lines()[count].cut(',').0}\n"
+    }
+
+    expect read_file("out/blue.tables.csv") == tables
+    expect read_file("out/blue.faults.csv")
+      == "channel,fault_below,fault_above\noil,{first},{last}\n"
+  })
+}
+
+test "the entries that a range saves go to a channel that needs them" with scenarios {
+  with_teams(() => {
+    write_file("team/sensors/p.csv", rising)
+    fuel = channel_json("fuel", "p", decimals: 0, accuracy: 0.4)
+    write_car("blue", 9, [oil_with("[10, 60]"), fuel])
+    stdout = "blue: 2 of 2 channels within accuracy, 9 of 9 entries used\n"
+    expect run_command("team out") == CommandResult { stdout }
+    expect read_file("out/blue.faults.csv")
+      == "channel,fault_below,fault_above\noil,2,4\nfuel,1,6\n"
+  })
+}
+
+test "a miss and the sheet go by the range's run of counts" with scenarios {
+  with_teams(() => {
+    write_file("team/sensors/p.csv", rising)
+    write_car("blue", 2, [oil_with(each("[10, 60]", "[15, 55]"))])
+    stdout = """
+      blue: 0 of 1 channels within accuracy, 2 of 2 entries used
+        MISS oil: off by up to 3.000000 bar, where 0.4 is allowed; needs 3 entries, and has 2
+
+      """
+    expect run_command("team out") == CommandResult { exit_code: 1, stdout }
+    expect read_file("out/blue.errors.txt") == stdout + """
+
+      channel  sensor  fit   range     unit  counts  entries  accuracy  worst error  at count   scatter  at line  result
+      oil      p       none  10 to 60  bar   2 to 4        2       0.4     3.000000         2  0.000000        -  MISS
+
+      """
+  })
+}
+
+test "scatter and a gap still count where they're outside the range" with scenarios {
+  with_teams(() => {
+    write_file("team/sensors/p.csv", "bar,volts\n10,1\n20,2\n30,3\n40,4\n50,5\n59,6\n61,6\n")
+    write_file("team/sensors/q.csv", "bar,volts\n0,1\n10,2\n20,3\n30,4\n40,5\n200,6\n")
+    write_car("blue", 4, [
+      fitted("line", oil_with("[20, 40]")),
+      ranged("[10, 30]", channel_json("fuel", "q", decimals: 0, accuracy: 0.4)),
+    ])
+
+    stdout = """
+      blue: 1 of 2 channels within accuracy, 4 of 4 entries used
+        MISS oil: off by up to 0.000000 bar, plus scatter of 1.000000 at line 7, where 0.4 is allowed; the scatter alone is more than that
+        GAP fuel: nothing measured from 40 to 200 bar
+
+      """
+    expect run_command("team out") == CommandResult { exit_code: 1, stdout }
+  })
+}
+
 fn expect_refusal(arguments: Str, message: Str) {
   expect run_command(arguments) == CommandResult { exit_code: 2, stderr: "caltables: {message}\n" }
   expect blue_files("out") == [none, none, none]
@@ -388,6 +475,24 @@ test "a fit that turns, or has too few rows apart, is refused with its channel" 
     write_file("team/sensors/p.csv", "bar,volts\n{rows}\n")
     write_car("blue", 6, [fitted(fit, channel_json("oil", "p", decimals: 1, accuracy: 1.0))])
     expect_refusal("team out", message)
+  })
+}
+
+test "a range that's malformed, or beyond the curve, is refused" with scenarios {
+  (range, message) = each(
+    (
+      "[60, 60]",
+      `"channels[0].range": must be two numbers of at most six decimal places, with the first below the second`,
+    ),
+    (
+      "[10, 150.000001]",
+      "channel oil: its range goes beyond what its bench and its logger cover, which is 0 to 150",
+    ),
+  )
+  with_teams(() => {
+    write_file("team/sensors/p.csv", rising)
+    write_car("blue", 10, [oil_with(range)])
+    expect_refusal("team out", "team/cars/blue.json: {message}")
   })
 }
 

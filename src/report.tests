@@ -76,6 +76,14 @@ test "every range that was cut has a note, with its ends rounded to the channel'
   ]
 }
 
+test "a channel with a range has no note, since none of its range was cut" {
+  sensor = bench.parse("bar,volts\n0,0\n16,16")
+  range = each("[3, 9]", "[1, 14]")
+  described = car.parse(description.replace(`"air",`, "\"air\", \"range\": {range},"))
+  sheet = error_sheet("blue", described.plan([sensor, sensor, sensor]))
+  expect sheet.contains("Note: fuel ") and not sheet.contains("Note: air ")
+}
+
 test "a gap's ends are rounded as ranges are, and may be beyond what the logger holds" {
   sensor = bench.parse("bar,volts\n-1.25,1\n-0.25,2\n900000.75,900003")
   text = summary("blue", car.parse(description).plan([sensor, sensor, sensor]))
