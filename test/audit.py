@@ -207,8 +207,8 @@ def at_each_count(logger, circuit, signal_of, ends):
     return {count: value_of(count) for count in range(first, last + 1)}
 
 
-def true_values(logger, channel):
-    """Maps each count that should be in range to its true value."""
+def whole_curve(logger, channel):
+    """Maps each count that the bench covers to its true value."""
     if channel["sensor"] in NOISY:
         law, ends = law_from_bench(channel)
         signals = at_each_count(logger, channel["circuit"], lambda signal: signal, ends)
@@ -223,6 +223,19 @@ def true_values(logger, channel):
     curve = {count: law(signal_of(value)) for count, value in physics.items()}
     assert max(abs(curve[count] - physics[count]) for count in curve) < BENT[channel["sensor"]]
     return curve
+
+
+def true_values(logger, channel):
+    """Maps each count that should be in range to its true value."""
+    curve = whole_curve(logger, channel)
+    if "range" not in channel:
+        return curve
+
+    low, high = channel["range"]
+    below = [count for count, value in curve.items() if round(value, 6) <= low]
+    above = [count for count, value in curve.items() if round(value, 6) >= high]
+    first, last = (below[-1], above[0]) if below[0] < above[0] else (above[-1], below[0])
+    return {count: curve[count] for count in range(first, last + 1)}
 
 
 def logger_readings(entries):
@@ -292,6 +305,7 @@ def audit_car(name, car, printed):
         assert shown == sorted(shown, reverse=truths[min(truths)] > truths[max(truths)]), key
         assert int(faults[key]["fault_below"]) == min(truths), key
         assert int(faults[key]["fault_above"]) == max(truths), key
+        assert sheet_rows[key]["counts"] == f"{min(truths)} to {max(truths)}", key
 
         scale = 10 ** int(rows[0]["decimals"])
         errors = {count: abs(readings[count] / scale - truths[count]) for count in truths}
@@ -361,6 +375,16 @@ def make_noisy_car(name, rng, bits, entries):
     return {"logger": logger, "channels": channels}
 
 
+def with_ranges(car, rng):
+    """Gives most of the car's channels a range, somewhere within their curves."""
+    for channel in car["channels"]:
+        values = whole_curve(car["logger"], channel).values()
+        ends = sorted(round(rng.uniform(min(values), max(values)), 6) for _ in range(2))
+        if rng.random() < 0.75:
+            channel["range"] = ends
+    return car
+
+
 def write_team(cars):
     os.makedirs("team/sensors")
     os.makedirs("team/cars")
@@ -384,6 +408,15 @@ def main():
     for i in range(12):
         bits, entries = rng.choice([8, 10, 12]), rng.choice([10, 30, 120])
         cars[f"noisy{i}"] = make_noisy_car(f"noisy{i}", rng, bits, entries)
+    for i in range(4):
+        bits, entries = rng.choice([8, 10, 12]), rng.choice([14, 30, 120])
+        for name, car in [
+            (f"ranged{i}", make_car(f"ranged{i}", rng, bits, 5, entries)),
+            (f"ranged-bent{i}", make_bent_car(f"ranged-bent{i}", rng, bits, entries)),
+            (f"ranged-noisy{i}", make_noisy_car(f"ranged-noisy{i}", rng, bits, entries)),
+        ]:
+            cars[name] = with_ranges(car, rng)
+    cars["widest-ranged"] = with_ranges(make_bent_car("widest-ranged", rng, 16, 256), rng)
     write_team(cars)
 
     run = subprocess.run([os.environ["PROGRAM"], "team", "out"], capture_output=True, text=True)
