@@ -82,6 +82,10 @@ pub spec fn PlannedChannel.error_plus_scatter(self) -> Int {
   @share.calibration.worst.error + @scatter.difference
 }
 
+spec fn PlannedChannel.gives_reading(self, count: Count) -> Bool {
+  @share.calibration.table.reading(count) is not none
+}
+
 pub type Plan { pub readonly logger: Logger, pub readonly channels: List<PlannedChannel> }
   claim sharing.total_entries(@channels.map(each => each.share)) <= @logger.table_entries
   claim every each in @channels {
@@ -116,23 +120,65 @@ pub type Plan { pub readonly logger: Logger, pub readonly channels: List<Planned
     }
   }
 
-// Whether a channel's curve and unit come from its sensor, fit, circuit and car's converter.
+// Whether a channel's curve and unit come from its sensor, fit, circuit, range and car's converter.
 spec fn has_its_own_curve(planned: PlannedChannel, logger: Logger) -> Bool {
   PlannedChannel { channel, sensor, unit, share, .. } = planned
   unit == sensor.unit
     and sensor.fit == channel.fit
-    and curve.is_curve_of(share.calibration.curve, sensor, channel.circuit, converter_of(logger))
+    and is_curve_for(share.calibration.curve, channel, sensor, logger)
+}
+
+// A range only chooses which counts of the sensor's whole curve are used.
+spec fn is_curve_for(used: Curve, channel: Channel, sensor: Bench, logger: Logger) -> Bool {
+  any whole: Curve {
+    curve.is_curve_of(whole, sensor, channel.circuit, converter_of(logger))
+      and whole.goes_one_way()
+      and match channel.range {
+        some(range) => working_range.is_run_for(used, whole, range)
+        none => used == whole
+      }
+  }
 }
 
 spec fn converter_of(logger: Logger) -> Converter {
   Converter { bits: logger.adc_bits, reference_volts: logger.reference_volts }
 }
 
-// A plan's tables give a reading at just the counts that their sensors were measured over.
+// A plan's tables only give a reading at counts that their sensors were measured over, and without
+// a range, they give one at all of those.
 pub proof fn faults_are_just_what_the_bench_left_out(plan: Plan, count: Count) {
   claim every each in plan.channels {
-    (each.share.calibration.table.reading(count) is not none)
-      == curve.is_calibrated(each.sensor, each.channel.circuit, converter_of(plan.logger), count)
+    if each.channel.range is none or each.gives_reading(count) {
+      each.gives_reading(count)
+        == curve.is_calibrated(each.sensor, each.channel.circuit, converter_of(plan.logger), count)
+    }
+  }
+}
+
+// A value inside the range never raises a fault. One that isn't inside it always does, except at
+// the two thresholds themselves, which are how the range's ends can be read.
+pub proof fn faults_follow_the_range(plan: Plan, at: Size, range: Range, count: Count) {
+  require at < plan.channels.size and plan.channels[at].channel.range == range
+
+  spec each = plan.channels[at]
+  spec table = each.share.calibration.table
+  spec converter = converter_of(plan.logger)
+  spec is_inside = curve.is_calibrated(each.sensor, each.channel.circuit, converter, count)
+    and curve.millionths_at(each.sensor, each.channel.circuit, converter, count) is some(value)
+    and range.low.units < value < range.high.units
+  claim is_inside == (table.fault_below() < count < table.fault_above())
+  claim each.gives_reading(count) == (table.fault_below() <= count <= table.fault_above())
+
+  spec run = each.share.calibration.curve
+  prove every whole: Curve {
+    if whole.goes_one_way()
+        and working_range.is_run_for(run, whole, range)
+        and whole.first <= count <= whole.last() {
+      (run.first < count < run.last())
+        == (range.low.units < whole.truths[Int(count) - whole.first] < range.high.units)
+    }
+  } by {
+    working_range.run_has_just_the_inside(run, whole, range, count)
   }
 }
 
@@ -160,11 +206,23 @@ pub fn Car.plan(self, sensors: [Bench]) -> Plan {
       }
   }
 
-  // A car is only refused if its logger is too small, or one of its channels is refused.
+  // A car is only refused if its logger is too small, or a channel's curve is refused or doesn't
+  // reach its range.
+  spec converter = converter_of(@logger)
   claim (fails Problem.too_few_entries(_)) == (@logger.table_entries < 2 * @channels.size)
   claim if fails and @logger.table_entries >= 2 * @channels.size {
     any i, channel in @channels {
-      curve.combine(sensors[i], channel.circuit, converter_of(@logger), channel.decimals) fails _
+      curve.combine(sensors[i], channel.circuit, converter, channel.decimals) fails _
+        or (curve.combine(sensors[i], channel.circuit, converter, channel.decimals) returns whole
+          and channel.range is some(range)
+          and not working_range.reaches(whole, range))
+    }
+  }
+
+  // A channel that's refused without a range is refused with one too.
+  claim if succeeds {
+    every i, channel in @channels {
+      curve.combine(sensors[i], channel.circuit, converter, channel.decimals) returns _
     }
   }
 

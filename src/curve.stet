@@ -173,7 +173,12 @@ spec fn signal_for(wiring: Circuit, converter: Converter, count: Count) -> F64? 
 }
 
 // The sensor's value at a count, to the nearest millionth.
-spec fn millionths_at(sensor: Bench, wiring: Circuit, converter: Converter, count: Count) -> Int? {
+pub spec fn millionths_at(
+  sensor: Bench,
+  wiring: Circuit,
+  converter: Converter,
+  count: Count,
+) -> Int? {
   value = try sensor.law.value_at(try signal_for(wiring, converter, count))
   (value * 1e6).round().to_int()
 }

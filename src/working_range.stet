@@ -71,3 +71,11 @@ spec fn is_part_of(part: Curve, whole: Curve) -> Bool {
     and part.step == whole.step
     and every i, truth in part.truths { truth == whole.truths[Int(part.first) - whole.first + i] }
 }
+
+// The counts between a run's two ends are just those whose values are inside the range.
+pub proof fn run_has_just_the_inside(run: Curve, whole: Curve, range: Range, count: Count) {
+  require whole.goes_one_way() and is_run_for(run, whole, range)
+  require whole.first <= count <= whole.last()
+  claim (run.first < count < run.last())
+    == (range.low.units < whole.truths[Int(count) - whole.first] < range.high.units)
+}
