@@ -1,5 +1,68 @@
 # Reviews
 
+## 2027-01-09, a second look (fbbbcaa)
+**One bug found.**
+
+### Bug: a channel misses for want of one entry, while one is left unused
+The team has example/sensors/ntc-2k5.csv, this sensors/oil.csv, and this cars/blue.json:
+
+    bar,milliamps
+    0,3.983
+    7.5,8.005
+    15,11.933
+    22.5,16.007
+    30,20.047
+
+    {"logger": {"adc_bits": 10, "reference_volts": 5, "table_entries": 12}, "channels": [
+      {"name": "coolant", "sensor": "ntc-2k5", "decimals": 1, "accuracy": 0.5,
+       "circuit": {"type": "pull_up", "ohms": 1000, "supply_volts": 5}},
+      {"name": "oil", "sensor": "oil", "decimals": 1, "accuracy": 0.1,
+       "circuit": {"type": "shunt", "ohms": 250}}]}
+
+**The right answer** is exit code 0, with both channels within accuracy and 12 of 12 entries used. The
+program's own table for oil is "ok" with 3 entries. That leaves 9, and coolant alone with 9 is "ok" too,
+at 0.450726. NOTES.md says that spare entries go to the channel with the most error for its accuracy,
+and leaves unused only those that would help no channel. It excuses a miss by the search only "with no
+entry to spare".
+
+**The program** exits with 1, and writes the worse table for coolant:
+
+    blue: 1 of 2 channels within accuracy, 11 of 12 entries used
+      MISS coolant: off by up to 0.564352 degC, where 0.5 is allowed; needs 9 entries, and has 8
+
+The channels' order makes no difference. Tightening oil's accuracy to 0.091 gets the right answer. The
+miss is named and its error is true, and it's rare: 21 of 22,306 two-channel cars that were given one
+entry less than the sum of their "needs". It happens at 12 bits too. In one other car, the unused entry
+would have halved the error of a channel that was already "ok".
+
+### What I tried, on the built program
+- Sharing: those 22,306 cars, and 6,000 of two to eight channels, of which 2,269 were short of entries.
+  One more entry never met fewer accuracies, and shuffling the rows changed no table. Five of the 6,000
+  used every entry but met fewer accuracies than they could have, which is 4 in the review below.
+- The tables of channels that miss: 5,750, each against the program's own at other accuracies with the
+  same entries. All but six were within 10% of the best. See 1 below.
+- 485 runs that were killed, interrupted, or given a full or failing disk, at each open, read, write,
+  sync, rename, removal and lock in turn, and 100 races of four runs on two different teams. No car had
+  files from two runs, no failed save exited with 0 or 1, and running again mended everything.
+- About 150 odd inputs: names and benches that aren't UTF-8, paths as sensor names, pipes, links and
+  folders in the way, stray fields in circuits, lone CRs, and cells that look like numbers. Each was
+  read rightly or refused, and the line numbers were right.
+
+### For the owner to decide
+These are in addition to the eight below, and none counts as a bug.
+
+1. **A miss's table can be much worse than its entries allow.** Take `L,ohms` with `30,95.4`, `35,105`,
+   `40,108.2`, `45,132`, `50,148.2` and `55,167.1`, a 1,000 ohm pull-up to 5 V, 8 bits, 5 V, 3 entries, no
+   decimals and `"range": [39.25, 51.76]`. An accuracy of 0.9 is met. With 0.8, 1.1 or even 1.3, it's
+   "off by up to 1.389506 L". README.md doesn't promise a good table for a miss. Should it?
+2. **A thermistor that's headed `ohms` passes as "ok".** Change `ntc_ohms` to `ohms` in ntc-2k5.csv, and
+   give the coolant channel above 12 bits and 32 entries. Count 3782 reads -16.8 degC for -15.0, where
+   the sheet says 0.086, with no scatter or GAP line. Should a temperature whose resistance falls that
+   steeply be warned of?
+3. **A large team at 16 bits is slow, and silent until it's done.** Twenty cars, each with car-7's five
+   channels eight times over and 512 entries, took 105 s. No single channel took over a second. Is a team
+   of that size expected?
+
 ## 2027-01-09, after working ranges (b561585)
 **No bug found.**
 
