@@ -447,6 +447,24 @@ test "a mistake in a sensor's file is named" with scenarios {
   })
 }
 
+const thermistor_rows =
+  "-20,15462\n0,5896\n20,2500\n40,1175\n60,596\n80,323\n100,187\n120,113\n140,71\n"
+
+fn coolant_json() -> Text {
+  channel_json("coolant", "ntc", decimals: 1, accuracy: 0.5)
+    .replace(`"direct"`, `"pull_up", "ohms": 1000, "supply_volts": 5`)
+}
+
+test "a thermistor that's headed ohms is refused, and ntc_ohms is suggested" with scenarios {
+  coolant = each(coolant_json(), fitted("cubic", coolant_json()))
+  with_teams(() => {
+    write_file("team/sensors/ntc.csv", "degC,ohms\n{thermistor_rows}")
+    write_car("blue", 32, [coolant], twelve_bits)
+    reason = "its resistance falls as it warms, like a thermistor's, so head it ntc_ohms, not ohms"
+    expect_refusal("team out", "team/sensors/ntc.csv: {reason}")
+  })
+}
+
 test "a noisy sweep is refused for a channel with no fit, and one is suggested" with scenarios {
   with_teams(() => {
     write_file("team/sensors/p.csv", noisy_sweep)
