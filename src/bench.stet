@@ -34,6 +34,16 @@ pub type Bench {
 }
   claim scatter.is_scatter(@scatter, @rows, @law)
   claim if @fit is none { @law.shape is :spline(_) } else { is_fitted_across(@law, @rows) }
+  claim not is_thermistor_headed_ohms(@unit, @signal, @rows)
+
+// Every row at the highest temperature has fewer ohms than every row at the lowest.
+spec fn is_thermistor_headed_ohms(unit: Str, signal: Signal, rows: [Measurement]) -> Bool {
+  signal is :ohms and (unit == "degC" or unit == "degF" or unit == "K") and every hot in rows {
+    every cold in rows {
+      if every row in rows { cold.value <= row.value <= hot.value } { hot.signal < cold.signal }
+    }
+  }
+}
 
 // A fit runs from the lowest signal in any row to the highest, so every row counts for scatter.
 spec fn is_fitted_across(law: Law, rows: [Measurement]) -> Bool {
