@@ -28,7 +28,8 @@
     or above. Its table, thresholds, worst error and share of the entries all go by that run.
 14. A range never changes the curve's value at a count, the scatter or a GAP line.
 15. A channel that's refused without a range is refused with one too.
-16. A car with no range has the same files and lines as it had before there were ranges.
+16. A bench in `degC`, `degF` or `K` that's headed `ohms` is refused if every row at its highest
+    temperature has fewer ohms than every row at its lowest, with or without a fit.
 
 ## Other rules
 - The logger has unsigned 16-bit counts and signed 16-bit values, and the arithmetic in README.md.

@@ -60,6 +60,7 @@ pub type Problem =
   | huge_row(line: Int)
   | impossible_row(line: Int)
   | too_few_values
+  | thermistor_headed_ohms
   | out_of_order(line: Int, other_line: Int)
   | too_few_signals(Fit)
   | far_from_curve(line: Int)
@@ -73,6 +74,8 @@ pub fn Problem.message(self, channel: Str) -> Text {
     :huge_row(line) => "line {line}: 1e9 or more is too large to use. Is it a meter's overload?"
     :impossible_row(line) => "line {line}: that resistance or temperature is impossible"
     :too_few_values => "measurements at two or more different values are needed"
+    :thermistor_headed_ohms =>
+      "its resistance falls as it warms, like a thermistor's, so head it ntc_ohms, not ohms"
     :out_of_order(line, other_line) =>
       "lines {line} and {other_line}: the signal must keep rising, or keep falling, with the value"
         + ". If that's noise, give channel {channel} a \"fit\" of \"line\", \"quadratic\" or \"cubic\""
@@ -84,14 +87,19 @@ pub fn Problem.message(self, channel: Str) -> Text {
   }
 }
 
+// Returns none if the unit isn't one of the temperatures that we know.
+fn absolute_zero(unit: Str) -> F64? {
+  match unit {
+    "degC" => -273.15
+    "degF" => -459.67
+    "K" => 0.0
+    else => none
+  }
+}
+
 fn axes_for(signal: Signal, unit: Str) -> Axes {
   if signal is not :ntc_ohms { return :plain }
-  match unit {
-    "degC" => :thermistor(-273.15)
-    "degF" => :thermistor(-459.67)
-    "K" => :thermistor(0.0)
-    else => fail Problem.bad_thermistor_unit
-  }
+  :thermistor(absolute_zero(unit) else fail Problem.bad_thermistor_unit)
 }
 
 // Much past this size, floating point can't keep a curve right to a millionth. It's also where the
@@ -125,6 +133,7 @@ pub fn parse(text: Str, fit: Fit? = none) -> Bench {
   if measurements.all(each => each.value == measurements[0].value) { fail Problem.too_few_values }
   values = measurements.map(each => to_millionths(each.value))
   measurements.sort_by(each => each.x)
+  check_heading(unit, signal, measurements)
   law = law_of(measurements, axes, fit)
   found = scatter.measure(measurements, law) catch e { fail Problem.far_from_curve(e.line) }
   Bench { unit, signal, values, fit, law, scatter: found, rows: proof_only(measurements) }
@@ -147,6 +156,19 @@ fn parse_number(cell: Str, line: Int) -> Measured {
   number = cell.trim().to_float() else fail Problem.bad_row(line)
   if not number.is_finite() { fail Problem.bad_row(line) }
   Measured.of(number) else fail Problem.huge_row(line)
+}
+
+// On plain axes a thermistor's curve meets every row, so nothing shows how far off it is between.
+// between.
+fn check_heading(unit: Str, signal: Signal, rows: [Measurement]) {
+  claim fails == is_thermistor_headed_ohms(unit, signal, rows)
+
+  if signal is not :ohms or absolute_zero(unit) is none { return }
+
+  // Of the repeats at each end, these two are the closest to showing a rise.
+  cold = rows.min_by(row => (row.value, row.signal)) else panic("a bench has rows")
+  hot = rows.max_by(row => (row.value, row.signal)) else panic("a bench has rows")
+  if hot.signal < cold.signal { fail Problem.thermistor_headed_ohms }
 }
 
 fn law_of(by_x: [Measurement], axes: Axes, fit: Fit?) -> Law {

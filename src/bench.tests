@@ -78,6 +78,21 @@ test "measurements that can't be real are refused" {
   expect parse("bar,volts\n{each("", "1,1", "1,1\n1,2")}") fails Problem.too_few_values
 }
 
+test "a temperature whose ohms fall from end to end is refused, however noisy it is between" {
+  (unit, fit) = (each("degC", "degF", "K"), each<Fit?>(none, :line))
+  rows = each("10,900\n90,100", "90,100\n50,950\n10,900\n90,899.9\n10,990")
+  expect parse("{unit},ohms\n{rows}", fit) fails Problem.thermistor_headed_ohms
+}
+
+test "a bench isn't taken for a thermistor if its ends overlap, or it has another heading" {
+  expect parse(
+    "degC,ohms\n{each("10,100\n90,900", "10,900\n10,500\n90,500\n90,100")}",
+    :line,
+  ) succeeds
+  header = each("degC,ntc_ohms", "degC,volts", "bar,ohms", "C,ohms", "degc,ohms")
+  expect parse("{header}\n10,900\n90,100") succeeds
+}
+
 test "a signal that stalls or turns back is refused" {
   expect parse("bar,volts\n0,1\n1,2\n2,2\n") fails Problem.out_of_order(3, 4)
   expect parse("bar,volts\n0,1\n1,3\n2,2\n3,4\n") fails Problem.out_of_order(3, 4)
