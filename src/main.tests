@@ -212,6 +212,43 @@ test "scatter counts beyond the converter's reach, but not beyond the curve's en
   })
 }
 
+test "a stray repeat at a bench's end is a miss, on whichever side it strays" with scenarios {
+  stray = each(0.3, 0.7)
+  with_teams(() => {
+    rows = "0,0.5\n".repeat(4) + "0,{stray}\n2.5,1.5\n5,2.5\n7.5,3.5\n10,4.5\n"
+    write_file("team/sensors/p.csv", "bar,volts\n{rows}")
+    write_car("blue", 16, [channel_json("oil", "p", decimals: 2, accuracy: 0.11)], twelve_bits)
+    run = run_command("team out")
+    scatter = if stray == 0.3 { "0.378012" } else { "0.423509" }
+    expect run.exit_code == 1 and run.stdout.contains("plus scatter of {scatter} at line 6,")
+  })
+}
+
+test "a repeat beyond an end counts as far inside it, or at the other end" with scenarios {
+  with_teams(() => {
+    write_file(
+      "team/sensors/p.csv",
+      "bar,volts\n10,1.125\n10,1.125\n10,1.125\n10,0.625\n30,3\n40,4\n60,6\n",
+    )
+    write_file("team/sensors/q.csv", "bar,volts\n10,2\n20,2.25\n20,5.25\n20,2.25\n20,2.25\n")
+    write_file("team/sensors/r.csv", "bar,volts\n10,0.75\n10,1.25\n30,3\n40,4\n60,6\n")
+    write_car("blue", 6, [
+      channel_json("oil", "p", decimals: 0, accuracy: 2.0),
+      channel_json("fuel", "q", decimals: 0, accuracy: 8.0),
+      channel_json("water", "r", decimals: 0, accuracy: 2.0),
+    ])
+
+    stdout = """
+      blue: 0 of 3 channels within accuracy, 6 of 6 entries used
+        MISS oil: off by up to 0.000000 bar, plus scatter of 3.750000 at line 5, where 2 is allowed; the scatter alone is more than that
+        MISS fuel: off by up to 0.000000 bar, plus scatter of 10.000000 at line 4, where 8 is allowed; the scatter alone is more than that
+        MISS water: off by up to 0.000000 bar, plus scatter of 2.500000 at line 2, where 2 is allowed; the scatter alone is more than that
+
+      """
+    expect run_command("team out") == CommandResult { exit_code: 1, stdout }
+  })
+}
+
 fn fitted(fit: Str, channel: Str) -> Text {
   channel.replace(`"decimals"`, "\"fit\": \"{fit}\", \"decimals\"")
 }
