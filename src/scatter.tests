@@ -50,3 +50,27 @@ test "a thermistor's fit that reaches a 1/T of zero at a row is refused" {
   rows = "700,1\n700,2\n100,4"
   expect bench.parse("K,ntc_ohms\n{rows}", :line) fails bench.Problem.far_from_curve(2)
 }
+
+// Each is one of three levels, and how many millivolts a pair of its repeats stray to one side.
+type Strays = List<(u8, i8)> where it.size <= 8
+
+test "on a straight sensor, the scatter is the farthest row's, wherever that row is" (
+  strays: Strays,
+  falls: Bool,
+) {
+  // The sensor gives 2 bar a volt. A third repeat balances each pair, so the averages are on its
+  // line.
+  var rows: List<(Int, Int)> = [(0, 0), (1, 0), (2, 0)]
+  for (level, stray) in strays {
+    for off in [Int(stray), Int(stray), -2 * Int(stray)] { rows.push((Int(level) % 3, off)) }
+  }
+
+  sign = if falls { -1 } else { 1 }
+  text = rows.map(((level, off)) => "{sign * 2 * level},{1000 + 1000 * level + off}e-3\n").join("")
+  at = rows.find_max_by(row => row.1.abs()) else panic("there are rows")
+  farthest = rows[at].1.abs()
+  expect scatter_in(text) == Scatter {
+    difference: Difference(2000 * farthest),
+    line: if farthest > 0 { at + 2 } else { none },
+  }
+}

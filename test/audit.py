@@ -178,10 +178,17 @@ def true_scatter(channel):
     if channel["sensor"] not in NOISY:
         return 0, "-"
     law, (low, high) = law_from_bench(channel)
+    header, rows = BENCHES[channel["sensor"]]
+
+    def counted(signal):
+        """A repeat beyond an end lies as far inside it, but no farther than the other end."""
+        end = min(max(signal, low), high)
+        inside = end * end / signal if header == "degC,ntc_ohms" else 2 * end - signal
+        return min(max(inside, low), high)
+
     differences = {
-        line: round(abs(value - law(signal)) * 1e6)
-        for line, (value, signal) in enumerate(BENCHES[channel["sensor"]][1], 2)
-        if "fit" in channel or low <= signal <= high
+        line: round(abs(value - law(counted(signal))) * 1e6)
+        for line, (value, signal) in enumerate(rows, 2)
     }
     line = max(differences, key=differences.get)
     return differences[line], str(line)
