@@ -20,7 +20,7 @@
 9. Every channel whose bench has a wide gap is named, and no other is.
 10. Changing a channel's accuracy from one that no table can meet to another such changes none of the
     car's tables.
-11. The scatter on the sheet is the largest difference, over every row that counts, from the curve
+11. The scatter on the sheet is the largest difference, over every row of the bench, from the curve
     that the channel's table was made for.
 12. The order of a bench's rows changes no table, threshold or scatter.
 13. A channel with a range gives no reading outside its run of counts. That's the shortest run whose
@@ -50,8 +50,8 @@
   the nearest millionth. It may be level, or turn beyond the converter's reach.
 - Each difference between a row and the curve is rounded to the nearest millionth before they're
   compared, and between equals the earliest row is named.
-- A channel is refused if its curve has no finite value at a row that counts, or is over 9e12 from
-  it, as when a thermistor's fit reaches a 1/T of zero there.
+- A channel is refused if its curve has no finite value at a row, or is over 9e12 from it, as
+  when a thermistor's fit reaches a 1/T of zero there.
 - A bench row with a number of 1e9 or more, of either sign, is refused. That covers a meter's usual
   overload codes. A smaller stand-in, such as 9999, is taken as a measurement if it's in order,
   or the channel has a fit.

@@ -45,7 +45,7 @@ spec fn is_thermistor_headed_ohms(unit: Str, signal: Signal, rows: [Measurement]
   }
 }
 
-// A fit runs from the lowest signal in any row to the highest, so every row counts for scatter.
+// A fit runs from the lowest signal in any row to the highest.
 spec fn is_fitted_across(law: Law, rows: [Measurement]) -> Bool {
   law.shape is :polynomial(polynomial)
     and (every row in rows { law.covers(row.signal) })

@@ -44,7 +44,21 @@ pub fn Law.value_at(self, signal: F64) -> F64? {
   claim never panics
   claim (result is not none) == @covers(signal)
 
-  x = @axes.x_of(signal)
+  @value_at_x(@axes.x_of(signal))
+}
+
+// The value that a bench's row is compared with. A spline ends at the average of its end value's
+// repeats, so some may lie beyond it. Those are read as far inside it, but not past its other end.
+pub fn Law.value_for_row(self, signal: F64) -> F64? {
+  claim if @covers(signal) { identical(result, @value_at(signal)) }
+
+  if @value_at(signal) is some(value) { return value }
+  :spline(spline) = @shape else return none
+  (x, (low, high)) = (@axes.x_of(signal), spline.ends())
+  @value_at_x(if x < low { min(low + (low - x), high) } else { max(high - (x - high), low) })
+}
+
+fn Law.value_at_x(self, x: F64) -> F64? {
   y = match @shape {
     :spline(spline) => spline.at(x)
     :polynomial(polynomial) => polynomial.at(x)

@@ -193,7 +193,7 @@ test "an impossible accuracy is still a miss when its error is under half a step
   })
 }
 
-test "scatter counts beyond the converter's reach, but not beyond the curve's end" with scenarios {
+test "scatter counts beyond the converter's reach, and beyond the curve's end" with scenarios {
   with_teams(() => {
     write_file("team/sensors/p.csv", "bar,volts\n0,1\n4,2.9\n4,3.1\n8,5\n10,5.6\n10,5.6\n10,6.8\n")
     write_file("team/sensors/q.csv", "bar,volts\n0,1\n4,3\n8,5\n16,8.75\n16,9.25\n20,11\n")
@@ -204,7 +204,7 @@ test "scatter counts beyond the converter's reach, but not beyond the curve's en
 
     stdout = """
       blue: 0 of 2 channels within accuracy, 4 of 4 entries used
-        MISS oil: off by up to 0.000000 bar, plus scatter of 0.800000 at line 6, where 0.5 is allowed; the scatter alone is more than that
+        MISS oil: off by up to 0.000000 bar, plus scatter of 1.600000 at line 8, where 0.5 is allowed; the scatter alone is more than that
         MISS fuel: off by up to 0.000000 bar, plus scatter of 0.500000 at line 5, where 0.4 is allowed; the scatter alone is more than that
 
       """

@@ -11,14 +11,14 @@ pub data Scatter { difference: Difference, line: Int? }
 // The law is so far from this row that the difference isn't a number, or doesn't fit in one.
 pub data TooFar { line: Int }
 
-// A row counts if the law covers its signal, whether or not any converter can reach it.
+// Every row counts, whether or not any converter can reach it.
 pub fn measure(rows: [Measurement], law: Law) -> Scatter {
   claim if succeeds { is_scatter(result, rows, law) }
-  claim fails == any row in rows { law.covers(row.signal) and difference_at(row, law) is none }
+  claim fails == any row in rows { difference_at(row, law) is none }
 
   var scatter = Scatter { difference: 0, line: none }
   for row in rows {
-    on_curve = law.value_at(row.signal) else continue
+    on_curve = law.value_for_row(row.signal) else panic("the law was drawn from these rows")
     difference = ((row.value - on_curve).abs() * 1e6).round().to_int(low: 0)
       else fail TooFar { line: row.line }
     is_earlier = scatter.line is some(line) and row.line < line
@@ -46,14 +46,12 @@ spec fn has_all(rows: [Measurement], others: [Measurement]) -> Bool {
   }
 }
 
-// No row that counts is farther off, and the row that's named is the earliest that's as far.
+// No row is farther off, and the row that's named is the earliest that's as far.
 pub spec fn is_scatter(scatter: Scatter, rows: [Measurement], law: Law) -> Bool {
   (every row in rows {
-    if law.covers(row.signal) {
-      difference_at(row, law) is some(difference)
-        and difference <= scatter.difference
-        and if difference == scatter.difference and scatter.line is some(line) { line <= row.line }
-    }
+    difference_at(row, law) is some(difference)
+      and difference <= scatter.difference
+      and if difference == scatter.difference and scatter.line is some(line) { line <= row.line }
   })
     and (scatter.line is none) == (scatter.difference == 0)
     and if scatter.line is some(line) {
@@ -65,5 +63,5 @@ pub spec fn is_scatter(scatter: Scatter, rows: [Measurement], law: Law) -> Bool 
 
 // To the nearest millionth.
 spec fn difference_at(row: Measurement, law: Law) -> Int? {
-  ((row.value - try law.value_at(row.signal)).abs() * 1e6).round().to_int(low: 0)
+  ((row.value - try law.value_for_row(row.signal)).abs() * 1e6).round().to_int(low: 0)
 }

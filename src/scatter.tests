@@ -24,9 +24,20 @@ test "a difference is rounded to the nearest millionth" {
   expect scatter_in("0,0\n1,0.9999994\n1,1.0000006\n2,2") == Scatter { difference: 1, line: 3 }
 }
 
-test "a repeat beyond an end of the curve is left out, and those inside it count" {
-  expect scatter_in("0,1\n10,6.8\n10,5.6\n10,5.6") == Scatter { difference: 800_000, line: 4 }
-  expect scatter_in("0,0.2\n0,1.4\n0,1.4\n10,6") == Scatter { difference: 800_000, line: 3 }
+test "a repeat beyond an end of the curve counts as though it lay as far inside" {
+  expect scatter_in("0,1\n10,6.8\n10,5.6\n10,5.6") == Scatter { difference: 1_600_000, line: 3 }
+  expect scatter_in("0,0.2\n0,1.4\n0,1.4\n10,6") == Scatter { difference: 1_600_000, line: 2 }
+}
+
+test "a repeat that's farther out than the curve is long counts at the other end" {
+  rows = each("0,-2\n0,2\n0,2\n0,2\n10,2.5", "10,5\n10,1\n10,1\n10,1\n0,0.5")
+  expect scatter_in(rows) == Scatter { difference: 10_000_000, line: 2 }
+}
+
+test "a thermistor's repeat lies as far inside in ln R" {
+  // The curve starts at 4 ohms, so 1 counts as 16. Each doubling of R adds 1/1200 to 1/T.
+  rows = "600,1\n600,8\n600,8\n200,64"
+  expect bench.parse("K,ntc_ohms\n{rows}").scatter == Scatter { difference: 300_000_000, line: 2 }
 }
 
 test "a thermistor's scatter is in degrees, and not on its axes" {

@@ -19,6 +19,8 @@ pub fn Spline.through(take points: List<Point>) -> Spline {
   Spline { points, slopes }
 }
 
+pub fn Spline.ends(self) -> (F64, F64) { (@points[0].x, @points[@points.size - 1].x) }
+
 // Whether x is between the first point and the last. Nothing was measured beyond those.
 pub fn Spline.covers(self, x: F64) -> Bool {
   spec low = @points[0].x
