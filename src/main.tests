@@ -447,6 +447,33 @@ test "scatter and a gap still count where they're outside the range" with scenar
   })
 }
 
+// At 12 bits and 5 V, its counts only reach from 0.001221 to 9.998779 bar.
+const gauge = "bar,volts\n0,0.5\n10,4.5\n"
+
+fn gauge_json(name: Str, range: Str) -> Text {
+  ranged(range, channel_json(name, "p", decimals: 2, accuracy: 0.05))
+}
+
+test "a range may end where the bench does, though no count falls there" with scenarios {
+  with_teams(() => {
+    write_file("team/sensors/p.csv", gauge)
+    write_file("team/sensors/q.csv", "bar,volts\n120,1.5\n100,2\n60,3\n30,4\n10,5\n0,5.5\n")
+    gauges = [gauge_json("oil", "[0, 8]"), fitted("line", gauge_json("fuel", "[0, 10]"))]
+    write_car("blue", 4, gauges, twelve_bits)
+    write_car("red", 10, [ranged("[0, 120]", channel_json("oil", "q", decimals: 0, accuracy: 0.4))])
+
+    stdout = """
+      blue: 2 of 2 channels within accuracy, 4 of 4 entries used
+      red: 1 of 1 channels within accuracy, 4 of 10 entries used
+
+      """
+    expect run_command("team out") == CommandResult { stdout }
+    expect read_file("out/blue.faults.csv")
+      == "channel,fault_below,fault_above\noil,410,3032\nfuel,410,3686\n"
+    expect read_file("out/red.faults.csv") == "channel,fault_below,fault_above\noil,2,5\n"
+  })
+}
+
 fn expect_refusal(arguments: Str, message: Str) {
   expect run_command(arguments) == CommandResult { exit_code: 2, stderr: "caltables: {message}\n" }
   expect blue_files("out") == [none, none, none]
