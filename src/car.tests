@@ -147,3 +147,41 @@ test "a channel that's ok reads every row in its range to within its accuracy" (
     expect (shown * 10_000 - bar * 1_000_000).abs() <= car.channels[0].accuracy.units
   }
 }
+
+test "a range gives the counts that it needs, so long as the bench and the logger cover it" (
+  ends: (u8, u8),
+  wish: (u8, u8),
+  falls: Bool,
+  has_fit: Bool,
+) {
+  // The bench is in quarters of a count, and may pass either end of a converter with counts 0 to 7.
+  // Each quarter is a bar.
+  start = Int(ends.0) % 16 - 4
+  end = start + 12 + Int(ends.1) % 16
+  (sign, fit) = (if falls { -1 } else { 1 }, if has_fit { Fit.line } else { none })
+  rows = [start, end][..].map(quarters => "{sign * quarters},{F64(quarters) / 4.0}\n")
+  sensor = bench.parse("bar,volts\n{rows.join("")}", fit)
+
+  var car = parse(one_channel)
+  car.logger = Logger { adc_bits: 3, reference_volts: 8.0, table_entries: 6 }
+  car.channels[0].fit = fit
+  whole = car.plan([sensor]).channels[0].share.calibration.curve
+
+  from = start - 1 + Int(wish.0) % (end - start + 2)
+  to = from + 1 + Int(wish.1) % (end + 1 - from)
+  (low, high) = (min(sign * from, sign * to), max(sign * from, sign * to))
+  car.channels[0].range = Range {
+    low: Amount.units(low * 1_000_000),
+    high: Amount.units(high * 1_000_000),
+  }
+
+  is_cut = (start <= 0 and from < 4) or (end >= 28 and to > 24)
+  first = max(from.floor_div(4), Int(whole.first))
+  last = min(to.ceil_div(4), Int(whole.last()))
+  if from < start or to > end or is_cut or last <= first {
+    expect car.plan([sensor]) fails _
+  } else {
+    table = car.plan([sensor]).channels[0].share.calibration.table
+    expect (Int(table.fault_below()), Int(table.fault_above())) == (first, last)
+  }
+}

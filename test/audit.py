@@ -241,7 +241,8 @@ def true_values(logger, channel):
     low, high = channel["range"]
     below = [count for count, value in curve.items() if round(value, 6) <= low]
     above = [count for count, value in curve.items() if round(value, 6) >= high]
-    first, last = (below[-1], above[0]) if below[0] < above[0] else (above[-1], below[0])
+    before, after = (below, above) if curve[min(curve)] < curve[max(curve)] else (above, below)
+    first, last = max(before, default=min(curve)), min(after, default=max(curve))
     return {count: curve[count] for count in range(first, last + 1)}
 
 
@@ -392,6 +393,14 @@ def with_ranges(car, rng):
     return car
 
 
+def with_bench_ranges(car):
+    """Gives each channel the range that it was measured over, which the logger has to cover."""
+    for channel in car["channels"]:
+        values = [round(value, 6) for value, _ in BENCHES[channel["sensor"]][1]]
+        channel["range"] = [min(values), max(values)]
+    return car
+
+
 def write_team(cars):
     os.makedirs("team/sensors")
     os.makedirs("team/cars")
@@ -424,6 +433,7 @@ def main():
         ]:
             cars[name] = with_ranges(car, rng)
     cars["widest-ranged"] = with_ranges(make_bent_car("widest-ranged", rng, 16, 256), rng)
+    cars["bench-ranged"] = with_bench_ranges(make_bent_car("bench-ranged", rng, 12, 120))
     write_team(cars)
 
     run = subprocess.run([os.environ["PROGRAM"], "team", "out"], capture_output=True, text=True)
