@@ -1,12 +1,5 @@
 # Notes
 
-## Open question about the spec
-- **What if a channel's `range` goes beyond what its bench and its logger cover?** Then no run of
-  counts reaches both ends, and the ticket doesn't say what to do. We refuse the channel, with exit
-  code 2 and the values that its counts do reach. Extrapolating would break rule 3, and cutting the
-  range would raise faults at values that the car is said to see. A range that ends just where the
-  bench does is refused too, unless a count falls on that end.
-
 ## Rules that must always hold
 1. The worst error on the sheet is the worst that the logger makes at any count in range, in its
    own integer arithmetic.
@@ -25,7 +18,8 @@
 12. The order of a bench's rows changes no table, threshold or scatter.
 13. A channel with a range gives no reading outside its run of counts. That's the shortest run whose
     values on the curve, to the nearest millionth, reach from the low end or below to the high end
-    or above. Its table, thresholds, worst error and share of the entries all go by that run.
+    or above. Where no count reaches an end, it stops at the last calibrated count on that side. Its
+    table, thresholds, worst error and share of the entries all go by that run.
 14. A range never changes the curve's value at a count, the scatter or a GAP line.
 15. A channel that's refused without a range is refused with one too.
 16. A bench in `degC`, `degF` or `K` that's headed `ohms` is refused if every row at its highest
@@ -60,6 +54,7 @@
 - A bench range that reaches an end of the converter's is cut there. That isn't a miss. The sheet
   notes it, unless the channel has a `range`, of which nothing is ever cut.
 - A `range` of `null` is refused like anything else that isn't two numbers.
+- A range's end is compared with the bench's values after they're rounded to the nearest millionth.
 - To look for a wide gap, each of a bench's values is first rounded to the nearest millionth of its
   unit, and those that then match count as one. The comparison with 55% is exact from there.
 - A gap is the bench's, so it's named in full even if the channel's range is cut short of it.

@@ -34,6 +34,7 @@ pub type Problem =
   | too_few_entries(least: Int)
   | in_channel(name: Label, problem: curve.Problem)
   | range_not_reached(name: Label, lowest: Amount, highest: Amount)
+  | range_too_narrow(name: Label)
 
 pub fn Problem.message(self) -> Text {
   match self {
@@ -45,6 +46,8 @@ pub fn Problem.message(self) -> Text {
     :range_not_reached(name, lowest, highest) =>
       "channel {name}: its range goes beyond what its bench and its logger cover, which is "
         + "{lowest.text().without_trailing_zeros()} to {highest.text().without_trailing_zeros()}"
+    :range_too_narrow(name) =>
+      "channel {name}: its range leaves fewer than two of the counts that its bench covers"
   }
 }
 
@@ -134,7 +137,8 @@ spec fn is_curve_for(used: Curve, channel: Channel, sensor: Bench, logger: Logge
     curve.is_curve_of(whole, sensor, channel.circuit, converter_of(logger))
       and whole.goes_one_way()
       and match channel.range {
-        some(range) => working_range.is_run_for(used, whole, range)
+        some(range) => working_range.is_allowed(range, whole, sensor.values)
+          and working_range.is_run_for(used, whole, range)
         none => used == whole
       }
   }
@@ -166,7 +170,13 @@ pub proof fn faults_follow_the_range(plan: Plan, at: Size, range: Range, count: 
   spec is_inside = curve.is_calibrated(each.sensor, each.channel.circuit, converter, count)
     and curve.millionths_at(each.sensor, each.channel.circuit, converter, count) is some(value)
     and range.low.units < value < range.high.units
-  claim is_inside == (table.fault_below() < count < table.fault_above())
+  claim if is_inside { each.gives_reading(count) }
+
+  // Such a value is only at a threshold if the next count is beyond the calibrated range.
+  claim (table.fault_below() < count < table.fault_above())
+    == (is_inside
+      and curve.is_calibrated(each.sensor, each.channel.circuit, converter, count - 1)
+      and curve.is_calibrated(each.sensor, each.channel.circuit, converter, count + 1))
   claim each.gives_reading(count) == (table.fault_below() <= count <= table.fault_above())
 
   spec run = each.share.calibration.curve
@@ -174,8 +184,12 @@ pub proof fn faults_follow_the_range(plan: Plan, at: Size, range: Range, count: 
     if whole.goes_one_way()
         and working_range.is_run_for(run, whole, range)
         and whole.first <= count <= whole.last() {
-      (run.first < count < run.last())
-        == (range.low.units < whole.truths[Int(count) - whole.first] < range.high.units)
+      if range.low.units < whole.truths[Int(count) - whole.first] < range.high.units {
+        run.first <= count <= run.last()
+          and (run.first < count < run.last()) == (whole.first < count < whole.last())
+      } else {
+        not (run.first < count < run.last())
+      }
     }
   } by {
     working_range.run_has_just_the_inside(run, whole, range, count)
@@ -206,8 +220,7 @@ pub fn Car.plan(self, sensors: [Bench]) -> Plan {
       }
   }
 
-  // A car is only refused if its logger is too small, or a channel's curve is refused or doesn't
-  // reach its range.
+  // A car is only refused if its logger is too small, or a channel's curve or range is refused.
   spec converter = converter_of(@logger)
   claim (fails Problem.too_few_entries(_)) == (@logger.table_entries < 2 * @channels.size)
   claim if fails and @logger.table_entries >= 2 * @channels.size {
@@ -215,7 +228,8 @@ pub fn Car.plan(self, sensors: [Bench]) -> Plan {
       curve.combine(sensors[i], channel.circuit, converter, channel.decimals) fails _
         or (curve.combine(sensors[i], channel.circuit, converter, channel.decimals) returns whole
           and channel.range is some(range)
-          and not working_range.reaches(whole, range))
+          and (not working_range.is_allowed(range, whole, sensors[i].values)
+            or working_range.leaves_one_count(whole, range)))
     }
   }
 
@@ -249,18 +263,24 @@ fn Channel.demand(self, sensor: Bench, logger: Logger) -> Demand {
     fail Problem.in_channel(@name, problem)
   }
 
-  Demand { curve: @part_used(combined), accuracy: @accuracy, scatter: sensor.scatter.difference }
+  Demand {
+    curve: @part_used(combined, sensor),
+    accuracy: @accuracy,
+    scatter: sensor.scatter.difference,
+  }
 }
 
 // The whole curve is made first, so a range can't change it, or hide what would have it refused.
-fn Channel.part_used(self, take whole: Curve) -> Curve {
+fn Channel.part_used(self, take whole: Curve, sensor: Bench) -> Curve {
   proved require whole.goes_one_way()
 
   range = @range else return whole
-  working_range.narrow(whole, range) else {
+  if not working_range.is_allowed(range, whole, sensor.values) {
     (lowest, highest) = whole.extent()
     fail Problem.range_not_reached(@name, Amount.units(lowest), Amount.units(highest))
   }
+
+  working_range.narrow(whole, range) else fail Problem.range_too_narrow(@name)
 }
 
 pub fn Plan.entries_used(self) -> Int { @channels.sum(each => each.share.entries()) }

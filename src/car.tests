@@ -64,9 +64,24 @@ test "a range must be two numbers of at most six places, with the first below th
 
 test "a range can't be beyond what the bench and the logger cover" {
   // The bench is from 0 to 10 bar, and its outermost counts fall a little inside that.
-  expect plan_of(with_range("[0.019531, 9.980469]")) succeeds
-  beyond = each("[0.01953, 5]", "[5, 9.98047]", "[0, 10]", "[20, 30]")
+  within = each("[0.019531, 9.980469]", "[0.01953, 5]", "[5, 9.98047]", "[0, 10]")
+  expect plan_of(with_range(within)) succeeds
+  beyond = each("[-0.000001, 5]", "[5, 10.000001]", "[20, 30]")
   expect plan_of(with_range(beyond)) fails Problem.range_not_reached("oil", 0.019531, 9.980469)
+}
+
+test "with a fit, an end may be as far out as the rows' values, or the counts', but no farther" {
+  // The line runs from 1 bar to 11, though the rows' values run from 0 to 10.
+  sensor = bench.parse("bar,volts\n0,1.25\n8,2.5\n10,3.75", :line)
+  (range, is_taken) = each(("[0, 11]", true), ("[-0.000001, 5]", false), ("[5, 11.000001]", false))
+  var car = parse(with_range(range))
+  for edit channel in car.channels { channel.fit = :line }
+  if is_taken {
+    table = car.plan([sensor, sensor]).channels[0].share.calibration.table
+    expect (table.fault_below(), table.fault_above()) == (64, 192)
+  } else {
+    expect car.plan([sensor, sensor]) fails Problem.range_not_reached("oil", 1, 11)
+  }
 }
 
 test "a channel that's refused without a range is refused with one" {

@@ -42,11 +42,17 @@ pub data Curve {
   first: Count,
   truths: List<Millionths>,
   step: Step,
-  // The range was cut where the bench's reaches an end of the converter's.
-  is_clipped: Bool = false,
+  // The range was cut where the bench's reaches the converter's lowest or highest count.
+  is_clipped_below: Bool = false,
+  is_clipped_above: Bool = false,
 } where truths.size >= 2 and Int(first) + truths.size <= 65_536
 
 pub fn Curve.last(self) -> Count { Count(Int(@first) + @truths.size - 1) }
+
+pub fn Curve.is_clipped(self) -> Bool { @is_clipped_below or @is_clipped_above }
+
+// A level curve counts as rising.
+pub fn Curve.rises(self) -> Bool { @truths[0] <= @truths[@truths.size - 1] }
 
 // The true values at the curve's two ends, lowest first.
 pub fn Curve.extent(self) -> (Millionths, Millionths) {
@@ -137,11 +143,13 @@ pub fn combine(sensor: Bench, wiring: Circuit, converter: Converter, decimals: D
     fail if sensor.fit is none { Problem.turns_back } else { Problem.fit_turns_back }
   }
 
-  is_clipped = [0, top].any(end => value_at(sensor, wiring, converter.volts_at(end)) is not none)
-  Curve { first: Count(first), truths, step, is_clipped }
+  is_clipped_below = value_at(sensor, wiring, converter.volts_at(0)) is not none
+  is_clipped_above = value_at(sensor, wiring, converter.volts_at(top)) is not none
+  Curve { first: Count(first), truths, step, is_clipped_below, is_clipped_above }
 }
 
-// Whether the curve has just the calibrated counts, with the sensor's value at each.
+// Whether the curve has just the calibrated counts, with the sensor's value at each, and
+// knows where it was cut.
 pub spec fn is_curve_of(
   curve: Curve,
   sensor: Bench,
@@ -151,6 +159,8 @@ pub spec fn is_curve_of(
   (every count: Count {
     (curve.first <= count <= curve.last()) == is_calibrated(sensor, wiring, converter, count)
   })
+    and curve.is_clipped_below == is_covered(sensor, wiring, converter, 0)
+    and curve.is_clipped_above == is_covered(sensor, wiring, converter, converter.top_count())
     and every i, truth in curve.truths {
       millionths_at(sensor, wiring, converter, Count(Int(curve.first) + i)) == Int(truth)
     }
@@ -163,9 +173,11 @@ pub spec fn is_calibrated(
   converter: Converter,
   count: Count,
 ) -> Bool {
-  0 < count < (1 << converter.bits) - 1
-    and signal_for(wiring, converter, count) is some(signal)
-    and sensor.law.covers(signal)
+  0 < count < (1 << converter.bits) - 1 and is_covered(sensor, wiring, converter, count)
+}
+
+spec fn is_covered(sensor: Bench, wiring: Circuit, converter: Converter, count: Count) -> Bool {
+  signal_for(wiring, converter, count) is some(signal) and sensor.law.covers(signal)
 }
 
 spec fn signal_for(wiring: Circuit, converter: Converter, count: Count) -> F64? {

@@ -10,7 +10,7 @@ fn direct(measurements: Str, decimals: Decimals = 2) -> Curve {
 
 test "the range is just the counts that the bench covers" {
   curve = direct("0,0.5005\n10,3.5005")
-  expect (curve.first, curve.last(), curve.is_clipped) == (501, 3500, false)
+  expect (curve.first, curve.last(), curve.is_clipped()) == (501, 3500, false)
   expect curve.truths[0] == 1_667 and curve.truths[2999] == 9_998_333
 }
 
@@ -55,15 +55,15 @@ test "a measurement that's far away doesn't stretch the other end of the range" 
 
 test "the converter's end counts are left out" {
   low = direct("0,0\n10,1")
-  expect (low.first, low.last(), low.is_clipped) == (1, 1000, true)
+  expect (low.first, low.last(), low.is_clipped()) == (1, 1000, true)
 
   high = direct("0,1\n10,5")
-  expect (high.first, high.last(), high.is_clipped) == (1000, 4094, true)
+  expect (high.first, high.last(), high.is_clipped()) == (1000, 4094, true)
 }
 
 test "a range that stops one count short of the converter's ends isn't cut" {
   curve = direct("0,0.001\n10,4.094")
-  expect (curve.first, curve.last(), curve.is_clipped) == (1, 4094, false)
+  expect (curve.first, curve.last(), curve.is_clipped()) == (1, 4094, false)
 }
 
 test "a thermistor under a pull-up reads its bench value where it equals the resistor" {
@@ -107,7 +107,7 @@ test "a fit is refused if it turns within the channel's counts, and not if it tu
 
   beyond = bench.parse("bar,volts\n16,1\n4,3\n0,5\n1,6", :quadratic)
   curve = combine(beyond, :direct, millivolts, 2)
-  expect (curve.first, curve.last(), curve.is_clipped) == (1000, 4094, true)
+  expect (curve.first, curve.last(), curve.is_clipped()) == (1000, 4094, true)
 }
 
 test "a fit's range includes the counts that are exactly on its lowest and highest rows" {

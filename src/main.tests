@@ -578,6 +578,25 @@ test "a range that's malformed, or beyond the curve, is refused" with scenarios 
   })
 }
 
+test "a range beyond the bench or the logger, or of just one count, is refused" with scenarios {
+  beyond = "goes beyond what its bench and its logger cover, which is"
+  (range, volts, reason) = each(
+    ("[-1e-06, 8]", 5.0, "{beyond} 0.001221 to 9.998779"),
+    ("[0, 8]", 3.3, "{beyond} 0.000793 to 6.995972"),
+    ("[0, 0.001]", 5.0, "leaves fewer than two of the counts that its bench covers"),
+  )
+  with_teams(() => {
+    write_file("team/sensors/p.csv", gauge)
+    write_car(
+      "blue",
+      4,
+      [gauge_json("oil", range)],
+      "\"adc_bits\": 12, \"reference_volts\": {volts}",
+    )
+    expect_refusal("team out", "team/cars/blue.json: channel oil: its range {reason}")
+  })
+}
+
 test "a meter's overload code, or any row too large to compute with, is refused" with scenarios {
   rows = each("0,4\n4,5\n20,9.9e37", "0,4\n4,5\n20,1E+9", "4,4\n4.5,5\n-3e14,-1e14")
   with_teams(() => {

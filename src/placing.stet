@@ -31,7 +31,7 @@ pub fn place(curve: Curve, tolerance: Size, max_entries: Int) -> Table? {
   }
 
   // The logger rounds toward zero, so a falling curve behaves just as its mirror image does.
-  sign = if curve.truths[0] <= curve.truths[curve.truths.size - 1] { 1 } else { -1 }
+  sign = if curve.rises() { 1 } else { -1 }
   bands = curve.truths.map(truth => band_around(sign * truth, tolerance, curve.step))
   proof bands_can_be_crossed(bands, curve, sign, tolerance)
   if bands.any(band => band.low > band.high) { return none }

@@ -31,7 +31,7 @@ pub fn faults(plan: Plan) -> Text {
 
 pub fn error_sheet(car_name: Str, plan: Plan) -> Text {
   var sheet = "{summary(car_name, plan)}\n{error_table(plan)}"
-  clipped = plan.channels.filter(each => each.share.calibration.curve.is_clipped)
+  clipped = plan.channels.filter(each => each.share.calibration.curve.is_clipped())
   if not clipped.is_empty() { sheet += "\n" }
   for each in clipped {
     sheet += "Note: {each.channel.name} was measured to an end of the logger's input or beyond, "

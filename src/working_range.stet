@@ -1,6 +1,7 @@
 // Narrows a channel's curve to the values that its car will see.
 import json { RawJson }
 import ./curve { Amount, Curve }
+import ./gaps { BenchValue }
 import ./logger { Count }
 
 // In the sensor's unit.
@@ -19,49 +20,84 @@ pub Range is StandIn {
   }
 }
 
-// Returns the shortest run of counts that reaches both ends of the range, or none if no run does.
+// Each end has to be reached by some count, or else be within the bench's values, on a side where
+// the converter cut nothing from the bench.
+pub fn is_allowed(range: Range, whole: Curve, measured: [BenchValue]) -> Bool {
+  (low, high) = (range.low.units, range.high.units)
+  (low_is_clipped, high_is_clipped) = if whole.rises() {
+    (whole.is_clipped_below, whole.is_clipped_above)
+  } else {
+    (whole.is_clipped_above, whole.is_clipped_below)
+  }
+
+  (whole.truths.any(truth => truth <= low) or (is_within(low, measured) and not low_is_clipped))
+    and (whole.truths.any(truth => truth >= high)
+      or (is_within(high, measured) and not high_is_clipped))
+}
+
+fn is_within(end: Int, measured: [BenchValue]) -> Bool {
+  measured.any(value => value <= end) and measured.any(value => value >= end)
+}
+
+// Returns the shortest run of counts that reaches both ends of the range, or the curve's own end
+// where no count does. It's none if that's only one count.
 pub fn narrow(whole: Curve, range: Range) -> Curve? {
   proved require whole.goes_one_way()
-  claim (result is not none) == reaches(whole, range)
+  claim (result is none) == leaves_one_count(whole, range)
   claim if result is some(run) { is_run_for(run, whole, range) and run.goes_one_way() }
 
   (low, high, truths) = (range.low.units, range.high.units, whole.truths)
-  (start, end) = if truths[0] <= truths[truths.size - 1] {
-    (
-      try truths.find_last_where(truth => truth <= low),
-      try truths.find_where(truth => truth >= high),
-    )
+  (before, after) = if whole.rises() {
+    (truths.find_last_where(truth => truth <= low), truths.find_where(truth => truth >= high))
   } else {
-    (
-      try truths.find_last_where(truth => truth >= high),
-      try truths.find_where(truth => truth <= low),
-    )
+    (truths.find_last_where(truth => truth >= high), truths.find_where(truth => truth <= low))
   }
 
-  // The run has all of the range, so the converter's ends have cut nothing from it.
+  (start, end) = (before else 0, after else truths.size - 1)
+  if start == end { return none }
+
+  // The converter's ends have cut nothing from a range that's allowed.
   Curve {
     first: Count(Int(whole.first) + start),
     truths: copy truths[start..end + 1],
     step: whole.step,
-    is_clipped: false,
   }
 }
 
-// Whether the curve's values go from the low end or below to the high end or above.
-pub spec fn reaches(curve: Curve, range: Range) -> Bool {
-  (any truth in curve.truths { truth <= range.low.units })
-    and any truth in curve.truths { truth >= range.high.units }
+// Whether the curve's count i is at the range's low end or below, or is as low as the curve goes.
+spec fn stands_for_low(i: Int, curve: Curve, range: Range) -> Bool {
+  0 <= i < curve.truths.size
+    and (curve.truths[i] <= range.low.units
+      or i == if curve.rises() { 0 } else { curve.truths.size - 1 })
 }
 
-// Whether `run` is a part of the whole curve that reaches both ends, and no shorter part does.
+spec fn stands_for_high(i: Int, curve: Curve, range: Range) -> Bool {
+  0 <= i < curve.truths.size
+    and (curve.truths[i] >= range.high.units
+      or i == if curve.rises() { curve.truths.size - 1 } else { 0 })
+}
+
+pub spec fn leaves_one_count(whole: Curve, range: Range) -> Bool {
+  any i in 0..whole.truths.size {
+    stands_for_low(i, whole, range) and stands_for_high(i, whole, range)
+  }
+}
+
+// Whether `run` is a part of the whole curve whose ends stand for the range's, and no shorter
+// part's do.
 pub spec fn is_run_for(run: Curve, whole: Curve, range: Range) -> Bool {
-  is_part_of(run, whole) and reaches(run, range) and every i, below in whole.truths {
-    every j, above in whole.truths {
-      if below <= range.low.units and above >= range.high.units {
-        (i - j).abs() + 1 >= run.truths.size
+  (start, end) = (Int(run.first) - whole.first, Int(run.last()) - whole.first)
+  (low, high) = if whole.rises() { (start, end) } else { (end, start) }
+  is_part_of(run, whole)
+    and stands_for_low(low, whole, range)
+    and stands_for_high(high, whole, range)
+    and every i in 0..whole.truths.size {
+      every j in 0..whole.truths.size {
+        if stands_for_low(i, whole, range) and stands_for_high(j, whole, range) {
+          (i - j).abs() + 1 >= run.truths.size
+        }
       }
     }
-  }
 }
 
 // Whether the whole curve has each of the part's counts, with the same value.
@@ -72,10 +108,13 @@ spec fn is_part_of(part: Curve, whole: Curve) -> Bool {
     and every i, truth in part.truths { truth == whole.truths[Int(part.first) - whole.first + i] }
 }
 
-// The counts between a run's two ends are just those whose values are inside the range.
+// A run has every count whose value is inside the range. Between its two ends it has no others, and
+// one that's inside is only at an end if the whole curve stops there.
 pub proof fn run_has_just_the_inside(run: Curve, whole: Curve, range: Range, count: Count) {
   require whole.goes_one_way() and is_run_for(run, whole, range)
   require whole.first <= count <= whole.last()
-  claim (run.first < count < run.last())
-    == (range.low.units < whole.truths[Int(count) - whole.first] < range.high.units)
+
+  spec is_inside = range.low.units < whole.truths[Int(count) - whole.first] < range.high.units
+  claim if is_inside { run.first <= count <= run.last() }
+  claim (run.first < count < run.last()) == (is_inside and whole.first < count < whole.last())
 }

@@ -5,8 +5,11 @@ fn curve_with(values: [Int]) -> Curve {
   Curve { first: 1, truths: values.map(value => Millionths(value * 1_000_000)), step: 1_000_000 }
 }
 
+// The bench goes just as far as the curve does.
 fn counts_for(values: [Int], low: Amount, high: Amount) -> (Count, Count)? {
-  run = try narrow(curve_with(values), Range { low, high })
+  (whole, range) = (curve_with(values), Range { low, high })
+  if not is_allowed(range, whole, whole.truths.map(truth => BenchValue(truth))) { return none }
+  run = try narrow(whole, range)
   (run.first, run.last())
 }
 
@@ -33,13 +36,19 @@ test "where the curve is level at an end of the range, only the innermost count 
   expect counts_for([9, 9, 5, 0, 0, 0], 0, 9) == (2, 4)
 }
 
-test "a range that the curve doesn't reach has no run" {
+test "a range that's beyond both the curve and its bench has no run" {
   values = each(rising, rising.reversed())
   expect counts_for(values, -0.000001, 60) is none
   expect counts_for(values, 10, 150.000001) is none
   expect counts_for(values, 150, 200) is none
   expect counts_for(values, -9_000_000_000_000, 9_000_000_000_000) is none
   expect counts_for([7, 7, 7], 7, 8) is none
+}
+
+test "where no count reaches an end, the run stops at the curve's, even if it's level there" {
+  values: List<Int> = [1, 1, 5, 9, 9]
+  run = narrow(curve_with(each(values, values.reversed())), Range { low: 0, high: 10 })
+  expect run is some(found) and (found.first, found.last()) == (1, 5)
 }
 
 type Rises = List<u8> where 2 <= it.size <= 10
