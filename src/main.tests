@@ -529,6 +529,21 @@ test "a thermistor that's headed ohms is refused, and ntc_ohms is suggested" wit
   })
 }
 
+test "the entry that one channel turns out not to need cures another's miss" with scenarios {
+  oil = channel_json("oil", "oil", decimals: 1, accuracy: 0.1)
+    .replace(`"direct"`, `"shunt", "ohms": 250`)
+  with_teams(() => {
+    write_file("team/sensors/ntc.csv", "degC,ntc_ohms\n{thermistor_rows}")
+    write_file(
+      "team/sensors/oil.csv",
+      "bar,milliamps\n0,3.983\n7.5,8.005\n15,11.933\n22.5,16.007\n30,20.047\n",
+    )
+    write_car("blue", 12, [coolant_json(), oil], `"adc_bits": 10, "reference_volts": 5`)
+    stdout = "blue: 2 of 2 channels within accuracy, 12 of 12 entries used\n"
+    expect run_command("team out") == CommandResult { stdout }
+  })
+}
+
 test "a noisy sweep is refused for a channel with no fit, and one is suggested" with scenarios {
   with_teams(() => {
     write_file("team/sensors/p.csv", noisy_sweep)
