@@ -42,6 +42,7 @@ pub fn share_out(demands: [Demand], budget: Int) -> List<Share> {
   }
 
   claim if total_needs(result) <= budget { all_met_that_can_be(result) }
+  claim no_miss_has_room(result, budget)
 
   var shares = least_shares(demands)
   proof sum_same(shares, share => share.calibration.table.entries.size, share => share.needs else 2)
@@ -117,6 +118,15 @@ pub spec fn total_needs(shares: [Share]) -> Int { shares.sum(share => share.need
 
 spec fn all_met_that_can_be(shares: [Share]) -> Bool {
   every share in shares { share.needs is none or not share.misses() }
+}
+
+// No channel misses while enough entries to meet its needs are unused.
+spec fn no_miss_has_room(shares: [Share], budget: Int) -> Bool {
+  every share in shares {
+    if share.misses() and share.needs is some(needs) {
+      needs - share.entries() > budget - total_entries(shares)
+    }
+  }
 }
 
 // Whether these are the same channels, whatever has become of their tables.

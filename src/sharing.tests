@@ -1,4 +1,6 @@
-import ./curve { Millionths }
+import ./bench
+import ./circuit { Shunt }
+import ./curve { Converter, Millionths }
 import ./samples { Shape, curve_of }
 
 fn demand(shape: Shape, accuracy: Accuracy) -> Demand {
@@ -189,6 +191,37 @@ test "a channel that goes short has fewer entries than it's said to need, and th
 
   for i, share in share_out(demands, shares.sum(each => each.needs else 2)) {
     expect share.misses() == (shares[i].needs is none)
+  }
+}
+
+// The search finds four entries for this, and later a closer table of three. That's too rare to
+// draw.
+fn shrinking_demand() -> Demand {
+  sensor = bench.parse("bar,milliamps\n0,3.983\n7.5,8.005\n15,11.933\n22.5,16.007\n30,20.047")
+  converter = Converter { bits: 10, reference_volts: 5.0 }
+  Demand {
+    curve: curve.combine(sensor, :shunt(Shunt { ohms: 250.0 }), converter, 1),
+    accuracy: 0.1,
+  }
+}
+
+test "entries are only left unused if they would help no channel, even one that's ok" (
+  wishes: Wishes,
+  place: u8,
+  spare: u8,
+) {
+  var demands = demands_for(wishes)
+  demands.insert(Int(place) % (demands.size + 1), shrinking_demand())
+  enough = demands.sum(each => least_share(each).entries())
+  budget = max(enough - 2 + Int(spare) % 6, 2 * demands.size)
+  shares = share_out(demands, budget)
+  for share in shares {
+    (curve, error) = (share.calibration.curve, share.calibration.worst.error)
+    room = share.entries() + budget - entries_used(shares)
+    if share.misses() and share.needs is some(needs) { expect needs > room }
+    if error > 0 {
+      expect placing.place(curve, Size(error - error.ceil_div(1024)), room) is none
+    }
   }
 }
 

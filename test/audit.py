@@ -334,6 +334,8 @@ def audit_car(name, car, printed):
         needs = audit_remedy(channel, truths, allowance, len(rows), sheet) if is_miss else len(rows)
         wanted += needs or 2
         is_short |= is_miss and needs is not None
+        if is_miss and needs is not None:
+            assert needs - len(rows) > car["logger"]["table_entries"] - len(tables), key
 
     # Nothing goes short if the logger has room for all that the sheet asks for.
     assert not is_short or wanted > car["logger"]["table_entries"], name
