@@ -24,6 +24,7 @@
 15. A channel that's refused without a range is refused with one too.
 16. A bench in `degC`, `degF` or `K` that's headed `ohms` is refused if every row at its highest
     temperature has fewer ohms than every row at its lowest, with or without a fit.
+17. No channel misses while enough entries to meet its "needs" are unused.
 
 ## Other rules
 - The logger has unsigned 16-bit counts and signed 16-bit values, and the arithmetic in README.md.
@@ -68,6 +69,9 @@
   is first. Entries that would help no channel are left unused. Here, an accuracy that no table can
   meet counts as half a step of the channel's decimals or the scatter, whichever is larger, and the
   scatter isn't taken off that. Its MISS line and the sheet still show what was asked for.
+- An entry that a channel turns out not to need is open to all the others, even those that are ok. It
+  goes first to a miss whose "needs" then fit: the one that lacks the fewest, and between equals the
+  one that's listed earlier. Otherwise it's a spare entry like any other.
 - "Needs N entries" is the fewest that the search found, which may be a little above the least. So
   with no entry to spare, a channel can narrowly miss where some table wouldn't.
 - A car needs at least one channel, and its channels need different names. Unknown fields are refused.

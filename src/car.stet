@@ -116,6 +116,9 @@ pub type Plan { pub readonly logger: Logger, pub readonly channels: List<Planned
     }
   }
 
+  // Nor does one miss while the entries that it needs are unused.
+  claim sharing.no_miss_has_room(@channels.map(each => each.share), @logger.table_entries)
+
   // A channel is marked with a gap just when that's a wide one in its own sensor's bench.
   claim every each in @channels {
     every gap: Gap {

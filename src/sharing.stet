@@ -44,11 +44,12 @@ pub fn share_out(demands: [Demand], budget: Int) -> List<Share> {
   claim if total_needs(result) <= budget { all_met_that_can_be(result) }
   claim no_miss_has_room(result, budget)
 
-  var shares = least_shares(demands)
-  proof sum_same(shares, share => share.calibration.table.entries.size, share => share.needs else 2)
+  least = least_shares(demands)
+  proof sum_same(least, share => share.calibration.table.entries.size, share => share.needs else 2)
 
+  var shares = copy least
   cut_back(edit shares, budget)
-  spend_the_rest(edit shares, budget)
+  spend_the_rest(edit shares, least, budget)
   shares
 }
 
@@ -121,12 +122,12 @@ spec fn all_met_that_can_be(shares: [Share]) -> Bool {
 }
 
 // No channel misses while enough entries to meet its needs are unused.
-spec fn no_miss_has_room(shares: [Share], budget: Int) -> Bool {
-  every share in shares {
-    if share.misses() and share.needs is some(needs) {
-      needs - share.entries() > budget - total_entries(shares)
-    }
-  }
+pub spec fn no_miss_has_room(shares: [Share], budget: Int) -> Bool {
+  every share in shares { not can_be_cured(share, budget - total_entries(shares)) }
+}
+
+spec fn can_be_cured(share: Share, unused: Int) -> Bool {
+  share.misses() and share.needs is some(needs) and needs <= share.entries() + unused
 }
 
 // Whether these are the same channels, whatever has become of their tables.
@@ -189,37 +190,86 @@ fn cut_back(edit shares: List<Share>, budget: Int) {
 const first_divisor = 16
 const last_divisor = 1024
 
+// What to ask of a channel next, and the most entries that it could take when it was last asked.
+data Ask { divisor: Int, room: Int }
+
+// A closer table can also be a smaller one. That gives the other channels more room than they were
+// last asked with, so they start afresh.
+fn Ask.divisor_with(self, room: Int) -> Int {
+  if room > @room { first_divisor } else { @divisor }
+}
+
 // Keeps improving whichever channel is worst for its target, until none can be improved with the
-// entries that are left.
-fn spend_the_rest(edit shares: List<Share>, budget: Int) {
+// entries that are left. But a channel that was cut back gets its least table as soon as that fits.
+fn spend_the_rest(edit shares: List<Share>, least: [Share], budget: Int) {
   require entries_used(shares) <= budget
+  proved require same_channels(shares, least)
+  proved require every share in least { share.entries() == (share.needs else 2) }
+  proved require all_met_that_can_be(least)
   claim total_entries(shares) <= budget
   claim same_channels(shares, old shares)
   claim every i, share in shares {
     share.calibration.worst.error <= (old shares)[i].calibration.worst.error
   }
 
-  var divisors = List.filled(shares.size, first_divisor)
-  while neediest(shares, divisors) is some(at) {
-    error = shares[at].calibration.worst.error
-    tolerance = Size(error - error.ceil_div(divisors[at]))
-    max_entries = budget - entries_used(shares) + shares[at].entries()
-    match attempt(shares[at].calibration.curve, tolerance, max_entries) {
+  claim no_miss_has_room(shares, budget)
+
+  var asks = List.filled(shares.size, Ask { divisor: first_divisor, room: 0 })
+  loop {
+    invariant total_entries(shares) <= budget and same_channels(shares, least)
+    invariant every i, share in shares {
+      share.calibration.worst.error <= (old shares)[i].calibration.worst.error
+    }
+
+    unused = budget - entries_used(shares)
+    if easiest_to_cure(shares, unused) is some(cured) {
+      shares[cured].calibration = least[cured].calibration
+      continue
+    }
+
+    at = neediest(shares, asks, unused) else return
+    (error, room) = (shares[at].calibration.worst.error, shares[at].entries() + unused)
+    asks[at] = Ask { divisor: asks[at].divisor_with(room), room }
+    tolerance = Size(error - error.ceil_div(asks[at].divisor))
+    match attempt(shares[at].calibration.curve, tolerance, room) {
       some(better) => shares[at].calibration = better
-      none => divisors[at] *= 2
+      none => asks[at].divisor *= 2
     }
   }
 }
 
+// Of the misses whose needs the unused entries would meet, returns the first that lacks the fewest.
+fn easiest_to_cure(shares: [Share], unused: Int) -> Int? {
+  claim match result {
+    some(at) => 0 <= at < shares.size and can_be_cured(shares[at], unused)
+    none => every share in shares { not can_be_cured(share, unused) }
+  }
+
+  var found: Int? = none, most = unused
+  for at, share in shares {
+    invariant most <= unused and match found {
+      some(i) => 0 <= i < shares.size and can_be_cured(shares[i], unused)
+      none => most == unused and every i in 0..at { not can_be_cured(shares[i], unused) }
+    }
+
+    if share.misses() and share.needs is some(needs) and needs - share.entries() <= most {
+      (found, most) = (at, needs - share.entries() - 1)
+    }
+  }
+
+  found
+}
+
 // Of the channels that may still improve, returns the one with the most error for its target.
-fn neediest(shares: [Share], divisors: [Int]) -> Int? {
+fn neediest(shares: [Share], asks: [Ask], unused: Int) -> Int? {
   var found: Int? = none, highest = 0.0
   for at, share in shares {
     if share.calibration.worst.error == 0 { continue }
 
     // Where the scatter leaves a target of zero, this is infinite, and the channel comes first.
     ratio = F64(share.calibration.worst.error) / F64(share.target)
-    if divisors[at] <= last_divisor and ratio > highest { (found, highest) = (at, ratio) }
+    divisor = asks[at].divisor_with(share.entries() + unused)
+    if divisor <= last_divisor and ratio > highest { (found, highest) = (at, ratio) }
   }
 
   found

@@ -194,6 +194,14 @@ test "a channel that goes short has fewer entries than it's said to need, and th
   }
 }
 
+test "freed entries go to the miss that lacks the fewest, and between equals, the earlier" {
+  short = share_out([demand(:bowl, 0.1)], 2)[0]
+  each_needs: List<Size?> = [none, 5, 4, 4]
+  shares = each_needs.map(needs => Share { ..short, needs })
+  expect easiest_to_cure(shares, unused: 1) is none
+  expect easiest_to_cure(shares, unused: each(2, 3)) == 2
+}
+
 // The search finds four entries for this, and later a closer table of three. That's too rare to
 // draw.
 fn shrinking_demand() -> Demand {
