@@ -474,6 +474,23 @@ test "a range may end where the bench does, though no count falls there" with sc
   })
 }
 
+test "a count that's exactly on the bench's end gives a reading, even at 0 ohms" with scenarios {
+  (rows, converter, decimals, thresholds) = each(
+    ("bar,ohms\n-0.5,180\n0.5,0\n", `"adc_bits": 12, "reference_volts": 4.096`, 2, "2797,3300"),
+    ("L,ohms\n0,300\n30,0\n", `"adc_bits": 3, "reference_volts": 4.4`, 0, "5,6"),
+  )
+  fuel = channel_json("fuel", "p", decimals, accuracy: 0.4)
+    .replace(`"direct"`, `"pull_down", "ohms": 1000, "supply_volts": 3.3`)
+  with_teams(() => {
+    write_file("team/sensors/p.csv", rows)
+    write_car("blue", 2, [fuel], converter)
+    stdout = "blue: 1 of 1 channels within accuracy, 2 of 2 entries used\n"
+    expect run_command("team out") == CommandResult { stdout }
+    expect read_file("out/blue.faults.csv")
+      == "channel,fault_below,fault_above\nfuel,{thresholds}\n"
+  })
+}
+
 fn expect_refusal(arguments: Str, message: Str) {
   expect run_command(arguments) == CommandResult { exit_code: 2, stderr: "caltables: {message}\n" }
   expect blue_files("out") == [none, none, none]
