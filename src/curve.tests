@@ -1,3 +1,4 @@
+import random
 import ./bench
 import ./circuit { Amplifier, Bias, Divider, Shunt }
 
@@ -46,6 +47,83 @@ test "an end that's exactly on a count is in range through any circuit, even whe
   )
   curve = combine(bench.parse("bar,{measurements}"), wiring, millivolts, 2)
   expect (Int(curve.first), Int(curve.last())) == (first, last)
+}
+
+// The number that's read from a file where it's written exactly.
+fn written(digits: Int, places: Int) -> F64 {
+  "{digits}e-{places}".to_float() else panic("it's a number")
+}
+
+type Wiring = direct | divider | amplifier | shunt | pull_up | pull_down | thermistor
+
+// Returns a heading, a circuit, and the signal that it puts exactly on a count of `microvolts`
+// each.
+fn Wiring.on_count(self, count: Int, microvolts: Int, edit rng: random.Rng) -> (Str, Circuit, F64) {
+  (pin, size) = (count * microvolts, 1 + rng.below(999))
+  match self {
+    :direct => ("volts", :direct, written(pin, 6))
+    :divider => {
+      ratio = 1 + rng.below(99)
+      divider = Divider { top_ohms: written(ratio * size, 2), bottom_ohms: written(size, 1) }
+      ("volts", :divider(divider), written(pin * (10 + ratio), 7))
+    }
+    :amplifier => {
+      (gain, millivolts_in) = (size * (2 * rng.below(2) - 1), rng.below(3) * rng.below(9999))
+      offset_volts = written(pin - 10 * gain * millivolts_in, 6)
+      (
+        "volts",
+        :amplifier(Amplifier { gain: written(gain, 2), offset_volts }),
+        written(millivolts_in, 3),
+      )
+    }
+    :shunt => ("milliamps", :shunt(Shunt { ohms: written(microvolts, 1) }), written(count, 2))
+    :pull_up | :pull_down | :thermistor => {
+      // The supply is this many counts above, which is often few, or none under a pull-down.
+      above = rng.below(2) * rng.below(count)
+        + if self is :pull_down { 0 } else { 3 + rng.below(3) }
+      (resistor, leg) = if self is :pull_down { (count, above) } else { (above, count) }
+      lead = if self is :thermistor { 0 } else { leg * rng.below(3) / 2 }
+      bias = Bias {
+        ohms: written(resistor * size, 1),
+        supply_volts: written((count + above) * microvolts, 6),
+        lead_ohms: written(lead * size, 1),
+      }
+
+      heading = if self is :thermistor { "ntc_ohms" } else { "ohms" }
+      circuit: Circuit = if self is :pull_down { :pull_down(bias) } else { :pull_up(bias) }
+      (heading, circuit, written((leg - lead) * size, 1))
+    }
+  }
+}
+
+test "a count on a bench's end is in range, and one that's a millionth of a count beyond isn't" (
+  wiring: Wiring,
+  has_twin: Bool,
+  has_fit: Bool,
+  seed: u32,
+) {
+  var rng = random.new(seed)
+  (bits, microvolts) = (Bits(4 + rng.below(13)), 1 + rng.below(5000))
+  converter = Converter { bits, reference_volts: written(microvolts << bits, 6) }
+  count = 3 + rng.below((1 << bits) - 6)
+  (heading, circuit, end) = wiring.on_count(count, microvolts, edit rng)
+
+  for inward in [-1, 1] {
+    // The signals at these distances from the count, which not every circuit has on both sides.
+    [some(hair), some(twin), some(far)] = [1e-6, 1e-3, 2.5][..].map(counts => {
+      signal = try circuit.signal_at((F64(count) + F64(inward) * counts) * F64(microvolts) / 1e6)
+      if signal >= 0.0 or heading == "volts" { signal } else { none }
+    }) else continue
+
+    for (signal, outermost) in [(end, count), (hair, count + inward)] {
+      // A row that's close to the end mustn't matter.
+      rows = "300,{signal}\n325,{far}\n" + if has_twin { "300.01,{twin}" } else { "" }
+      unit = if heading == "ntc_ohms" { "K" } else { "bar" }
+      sensor = bench.parse("{unit},{heading}\n{rows}", if has_fit { :line } else { none })
+      curve = combine(sensor, circuit, converter, 1)
+      expect Int(if inward > 0 { curve.first } else { curve.last() }) == outermost
+    }
+  }
 }
 
 test "a measurement that's far away doesn't stretch the other end of the range" {
