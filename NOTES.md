@@ -4,7 +4,8 @@
 1. The worst error on the sheet is the worst that the logger makes at any count in range, in its
    own integer arithmetic.
 2. A table's counts strictly increase, and nothing overflows, in the table or in the logger.
-3. A count beyond the calibrated range is a fault, and never a reading.
+3. A count beyond the calibrated range is a fault, and never a reading. Without a range, one that's
+   exactly on its end gives a reading, unless it's the converter's lowest or highest.
 4. A channel is named as a miss exactly when its worst error plus its scatter is above its accuracy.
 5. A car's tables never take more entries than its logger has.
 6. No channel goes short of entries if the logger has enough for what they all need.
@@ -31,6 +32,8 @@
 - Count n stands for n × `reference_volts` / 2^`adc_bits`. A converter has 2 to 16 bits.
 - The converter's lowest and highest counts are faults even if the bench covers them, since a broken
   or shorted wire gives the same count.
+- A count is on a bench's end if only floating point parts them: about a part in 1e12 of the signal,
+  or 4 in 1e15 of the pin's voltage plus any amplifier's offset.
 - Values run from -32,767 to 32,767 steps. A channel that goes beyond is refused, and not rescaled.
 - An accuracy has at most six decimal places, and a worst error plus scatter that equals it meets it.
 - Without a fit, the curve is a monotone cubic through the measurements, drawn as 1/T against ln R for

@@ -44,6 +44,13 @@ pub fn Circuit.signal_at(self, volts: F64) -> F64? {
   }
 }
 
+// More than the dozen or so roundings on the way from this voltage on the pin to a signal can lose.
+// It's in volts, since a circuit can magnify it without limit.
+pub fn Circuit.rounding_at(self, volts: F64) -> F64 {
+  offset = if self is :amplifier(amplifier) { amplifier.offset_volts.abs() } else { 0.0 }
+  16.0 * F64.epsilon() * (volts + offset)
+}
+
 fn Bias.sensor_ohms(self, across_sensor: F64, across_resistor: F64) -> F64? {
   if across_sensor < 0.0 or across_resistor <= 0.0 { return none }
   @ohms * across_sensor / across_resistor - @lead_ohms

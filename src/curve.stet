@@ -129,7 +129,7 @@ pub fn combine(sensor: Bench, wiring: Circuit, converter: Converter, decimals: D
       millionths_at(sensor, wiring, converter, Count(first + i)) == Int(truth)
     }
 
-    value = value_at(sensor, wiring, converter.volts_at(count)) else continue
+    value = value_at(sensor, wiring, converter, count) else continue
     if truths.is_empty() { first = count }
     if count != first + truths.size { panic("a circuit goes one way, so the range has no gaps") }
     truths.push(to_millionths(value, step) else fail Problem.value_too_large)
@@ -143,8 +143,8 @@ pub fn combine(sensor: Bench, wiring: Circuit, converter: Converter, decimals: D
     fail if sensor.fit is none { Problem.turns_back } else { Problem.fit_turns_back }
   }
 
-  is_clipped_below = value_at(sensor, wiring, converter.volts_at(0)) is not none
-  is_clipped_above = value_at(sensor, wiring, converter.volts_at(top)) is not none
+  is_clipped_below = value_at(sensor, wiring, converter, 0) is not none
+  is_clipped_above = value_at(sensor, wiring, converter, top) is not none
   Curve { first: Count(first), truths, step, is_clipped_below, is_clipped_above }
 }
 
@@ -177,11 +177,21 @@ pub spec fn is_calibrated(
 }
 
 spec fn is_covered(sensor: Bench, wiring: Circuit, converter: Converter, count: Count) -> Bool {
-  signal_for(wiring, converter, count) is some(signal) and sensor.law.covers(signal)
+  signal_for(sensor, wiring, converter, count) is not none
 }
 
-spec fn signal_for(wiring: Circuit, converter: Converter, count: Count) -> F64? {
-  wiring.signal_at(F64(count) * converter.reference_volts / F64(1 << converter.bits))
+// A count's signal, if the bench covers it, give or take rounding.
+spec fn signal_for(sensor: Bench, wiring: Circuit, converter: Converter, count: Count) -> F64? {
+  volts = F64(count) * converter.reference_volts / F64(1 << converter.bits)
+  slack = slack_at(volts, wiring, converter)
+  covered_signal(sensor, wiring, volts)
+    else covered_signal(sensor, wiring, volts - slack)
+    else covered_signal(sensor, wiring, volts + slack)
+}
+
+spec fn covered_signal(sensor: Bench, wiring: Circuit, volts: F64) -> F64? {
+  signal = try wiring.signal_at(volts)
+  if sensor.law.covers(signal) { signal } else { none }
 }
 
 // The sensor's value at a count, to the nearest millionth.
@@ -191,7 +201,7 @@ pub spec fn millionths_at(
   converter: Converter,
   count: Count,
 ) -> Int? {
-  value = try sensor.law.value_at(try signal_for(wiring, converter, count))
+  value = try sensor.law.value_at(try signal_for(sensor, wiring, converter, count))
   (value * 1e6).round().to_int()
 }
 
@@ -199,8 +209,23 @@ spec fn fits(millionths: Int?, step: Step) -> Bool {
   millionths is some(amount) and amount.abs() <= max_value * step
 }
 
-fn value_at(sensor: Bench, wiring: Circuit, volts: F64) -> F64? {
+// Rounding may put a count that's exactly on the bench's end just beyond it, or even beyond the
+// circuit's supply. So a count that has no value is tried again a hair to each side.
+fn value_at(sensor: Bench, wiring: Circuit, converter: Converter, count: Int) -> F64? {
+  volts = converter.volts_at(count)
+  slack = slack_at(volts, wiring, converter)
+  value_for(sensor, wiring, volts)
+    else value_for(sensor, wiring, volts - slack)
+    else value_for(sensor, wiring, volts + slack)
+}
+
+fn value_for(sensor: Bench, wiring: Circuit, volts: F64) -> F64? {
   sensor.law.value_at(try wiring.signal_at(volts))
+}
+
+// However much a huge offset loses, no count is tried anywhere near its neighbor.
+fn slack_at(volts: F64, wiring: Circuit, converter: Converter) -> F64 {
+  min(wiring.rounding_at(volts), converter.volts_at(1) / 1000.0)
 }
 
 // Returns none if the logger couldn't hold the value.

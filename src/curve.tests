@@ -126,6 +126,21 @@ test "a count on a bench's end is in range, and one that's a millionth of a coun
   }
 }
 
+test "a bench that ends exactly on the converter's highest count is cut there" {
+  wiring = Circuit.pull_down(Bias { ohms: 1000.0, supply_volts: 3.85 })
+  converter = Converter { bits: 3, reference_volts: 4.4 }
+  curve = combine(bench.parse("L,ohms\n0,500\n30,0"), wiring, converter, 0)
+  expect (curve.first, curve.last(), curve.is_clipped_above) == (5, 6, true)
+}
+
+test "an offset that swamps the counts doesn't bring in any that the bench leaves out" {
+  wiring = Circuit.amplifier(Amplifier { gain: 1e7, offset_volts: -1e15 })
+  converter = Converter { bits: 3, reference_volts: 8.0 }
+  sensor = bench.parse("bar,volts\n0,100000000.00000025\n1,100000000.00000045")
+  curve = combine(sensor, wiring, converter, 0)
+  expect (curve.first, curve.last(), curve.is_clipped()) == (3, 4, false)
+}
+
 test "a measurement that's far away doesn't stretch the other end of the range" {
   expect direct("0,1\n10,999999999").first == 1000
   expect direct("0,-999999999\n10,1").last() == 1000
