@@ -76,7 +76,7 @@
   goes first to a miss whose "needs" then fit: the one that lacks the fewest, and between equals the
   one that's listed earlier. Otherwise it's a spare entry like any other.
 - "Needs N entries" is the fewest that the search found, which may be a little above the least. So
-  with no entry to spare, a channel can narrowly miss where some table wouldn't.
+  with no entry to spare, a channel can miss where some table wouldn't.
 - A car needs at least one channel, and its channels need different names. Unknown fields are refused.
 - Only the first mistake in the input is reported. Sensors that no car uses aren't read, and nor are
   files in cars/ that are hidden or don't end in .json, with or without capitals. Only the name

@@ -1,4 +1,6 @@
 # Reviews
+Since these were written, the bug has been fixed, and so have gap 2 of the second look and gaps 5 and 7
+of the first. The owner chose to leave the others, which README.md gives as limits.
 
 ## 2027-01-09, a second look (fbbbcaa)
 **One bug found.**
