@@ -144,6 +144,12 @@ fn least_shares(demands: [Demand]) -> List<Share> {
   proved require every demand in demands { demand.curve.goes_one_way() }
   claim result.size == demands.size
   claim every i, share in result { identical(share, least_share(demands[i])) }
+  claim every share in result { share.entries() == (share.needs else 2) }
+  claim all_met_that_can_be(result)
+  claim every i, share in result {
+    answers(share, demands[i])
+      and are_true_needs(share.needs, demands[i].curve, demands[i].accuracy, demands[i].scatter)
+  }
 
   demands.map(demand => least_share(demand))
 }
