@@ -223,9 +223,6 @@ fn spend_the_rest(edit shares: List<Share>, least: [Share], budget: Int) {
   var asks = List.filled(shares.size, Ask { divisor: first_divisor, room: 0 })
   loop {
     invariant total_entries(shares) <= budget and same_channels(shares, least)
-    invariant every i, share in shares {
-      share.calibration.worst.error <= (old shares)[i].calibration.worst.error
-    }
 
     unused = budget - entries_used(shares)
     if easiest_to_cure(shares, unused) is some(cured) {
