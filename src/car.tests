@@ -1,18 +1,30 @@
-const sample = `
-  {
-    "logger": {"adc_bits": 8, "reference_volts": 5, "table_entries": 6},
-    "channels": [
-      {"name": "oil", "sensor": "p", "circuit": {"type": "direct"},
-        "decimals": 1, "accuracy": 0.2},
-      {"name": "fuel", "sensor": "p", "circuit": {"type": "direct"},
-        "decimals": 2, "accuracy": 0.001}
-    ]
-  }
-  `
+import ./car_files { CarFile, ChannelFile }
 
-fn plan_of(text: Str) -> Plan {
+const oil = ChannelFile { decimals: 1, accuracy: 0.2 }
+const fuel = ChannelFile { name: "fuel", decimals: 2, accuracy: 0.001 }
+
+const sample = CarFile {
+  adc_bits: 8,
+  reference_volts: 5.0,
+  table_entries: 6,
+  channels: [oil, fuel],
+}
+
+fn with_range(range: Str) -> CarFile {
+  CarFile { ..sample, channels: [ChannelFile { ..oil, range }, fuel] }
+}
+
+// The sample's JSON with any value at all in one field, whose path is like channels[0].fit.
+fn with_field(path: Str, written: Str) -> Text {
+  var tree = json.decode<json.Tree>(sample.json())
+  steps = path.split_in(ascii_set("[].")).filter(step => not step.is_empty())
+  expect tree.put_at(steps, json.decode<json.Tree>(written))
+  tree.json()
+}
+
+fn plan_of(file: CarFile) -> Plan {
   sensor = bench.parse("bar,volts\n0,0.5\n10,4.5")
-  parse(text).plan([sensor, sensor])
+  parse(file.json()).plan([sensor, sensor])
 }
 
 test "a plan has each channel in order, and names the one that misses" {
@@ -23,43 +35,34 @@ test "a plan has each channel in order, and names the one that misses" {
 }
 
 test "a field that's wrong is named" {
-  (good, bad, path) = each(
-    (`"adc_bits": 8`, `"adc_bits": 17`, "logger.adc_bits"),
-    (`"reference_volts": 5`, `"reference_volts": 1e999`, "logger.reference_volts"),
-    (`"decimals": 1`, `"decimals": 5`, "channels[0].decimals"),
-    (`"accuracy": 0.2`, `"accuracy": 0`, "channels[0].accuracy"),
-    (`"accuracy": 0.2`, `"accuracy": 0.0000015`, "channels[0].accuracy"),
-    (`"name": "fuel"`, `"name": "fu\nel"`, "channels[1].name"),
-    (`"name": "fuel"`, `"name": " "`, "channels[1].name"),
-    (`"decimals": 1`, `"decimals": 1, "fit": "quartic"`, "channels[0].fit"),
-    (`"decimals": 1`, `"decimals": 1, "fit": "Line"`, "channels[0].fit"),
-    (`"decimals": 1`, `"decimals": 1, "fit": "none"`, "channels[0].fit"),
-    (`"decimals": 1`, `"decimals": 1, "fit": null`, "channels[0].fit"),
-    (`"decimals": 1`, `"decimals": 1, "fit": 1`, "channels[0].fit"),
-    (`"decimals": 1`, `"decimals": 1, "fit": {"line": []}`, "channels[0].fit"),
+  (path, written) = each(
+    ("logger.adc_bits", "17"),
+    ("logger.reference_volts", "1e999"),
+    ("channels[0].decimals", "5"),
+    ("channels[0].accuracy", "0"),
+    ("channels[0].accuracy", "0.0000015"),
+    ("channels[1].name", `"fu\nel"`),
+    ("channels[1].name", `" "`),
+    ("channels[0].fit", `"quartic"`),
+    ("channels[0].fit", `"Line"`),
+    ("channels[0].fit", `"none"`),
+    ("channels[0].fit", "null"),
+    ("channels[0].fit", "1"),
+    ("channels[0].fit", `{"line": []}`),
   )
-  _ = parse(sample.replace(good, bad)) catch json.Error(e) {
-    expect e.path == path
-    return
-  }
-
-  panic("{bad} was accepted")
-}
-
-fn with_range(range: Str) -> Text {
-  sample.replace(`"decimals": 1`, "\"range\": {range}, \"decimals\": 1")
+  expect parse(with_field(path, written)) fails json.Error(e) and e.path == path
 }
 
 test "a range is read exactly, however its numbers are written" {
   written = each("[-20, 0.000001]", "[ -20.000000 ,\n0.000001 ]", "[-2E+1,1e-6]")
-  expect parse(with_range(written)).channels[0].range == Range { low: -20, high: 0.000001 }
+  expect parse(with_range(written).json()).channels[0].range == Range { low: -20, high: 0.000001 }
 }
 
 test "a range must be two numbers of at most six places, with the first below the second" {
   wrong_shape = ["null", "70", `"0 to 70"`, `{"low": 0, "high": 70}`, "[]", "[0]", "[0, 35, 70]"]
   wrong_ends = [`["0", 70]`, `[0, "70"]`, "[0, null]", "[0.0000001, 70]", "[0, 1e999]"]
   bad = each(wrong_shape[..] + wrong_ends + ["[70, 70]", "[70, 0]"])
-  expect parse(with_range(bad)) fails json.Error { path: "channels[0].range", .. }
+  expect parse(with_range(bad).json()) fails json.Error { path: "channels[0].range", .. }
 }
 
 test "a range can't be beyond what the bench and the logger cover" {
@@ -74,7 +77,7 @@ test "with a fit, an end may be as far out as the rows' values, or the counts', 
   // The line runs from 1 bar to 11, though the rows' values run from 0 to 10.
   sensor = bench.parse("bar,volts\n0,1.25\n8,2.5\n10,3.75", :line)
   (range, is_taken) = each(("[0, 11]", true), ("[-0.000001, 5]", false), ("[5, 11.000001]", false))
-  var car = parse(with_range(range))
+  var car = parse(with_range(range).json())
   for edit channel in car.channels { channel.fit = :line }
   if is_taken {
     table = car.plan([sensor, sensor]).channels[0].share.calibration.table
@@ -90,46 +93,45 @@ test "a channel that's refused without a range is refused with one" {
     ("volts\n1,1\n0,2\n1,3\n4,4", :quadratic, :fit_turns_back),
     ("ohms\n0,1\n9,2", none, :wrong_circuit),
   )
-  var car = parse(each(sample, with_range("[1.2, 1.5]")))
+  var car = parse(each(sample, with_range("[1.2, 1.5]")).json())
   car.channels[0].fit = fit
   sensors = [bench.parse("bar,{rows}", fit), bench.parse("bar,volts\n0,1\n9,2")]
   expect car.plan(sensors) fails Problem.in_channel("oil", found) and found == problem
 }
 
 test "a misspelled field is refused, even where the right one has a default" {
-  wired = sample.replace(`"direct"`, `"amplifier", "gain": 1, "offset_volts": 0.1`)
-  expect parse(wired) succeeds
-  expect parse(wired.replace("offset_volts", "offset")) fails json.Error { .. }
+  right = `{"type": "amplifier", "gain": 1, "offset_volts": 0.1}`
+  misspelled = `{"type": "amplifier", "gain": 1, "offset": 0.1}`
+  expect parse(with_field("channels[0].circuit", right)) succeeds
+  expect parse(with_field("channels[0].circuit", misspelled)) fails json.Error { .. }
 }
 
 test "a name may not be repeated, however far apart its channels are" {
-  third =
-    `{"name": "oil", "sensor": "p", "circuit": {"type": "direct"}, "decimals": 0, "accuracy": 1}`
-  expect parse(sample.replace("0.001}", "0.001}, {third}")) fails Problem.repeated_name("oil")
+  third = ChannelFile { name: "oil", decimals: 0, accuracy: 1.0 }
+  file = CarFile { ..sample, channels: [oil, fuel, third] }
+  expect parse(file.json()) fails Problem.repeated_name("oil")
+}
+
+test "a car needs a channel, and two channels need different names" {
+  expect parse(CarFile { ..sample, channels: [] }.json()) fails Problem.no_channels
+  twins = CarFile { ..sample, channels: [oil, ChannelFile { ..fuel, name: "oil" }] }
+  expect parse(twins.json()) fails Problem.repeated_name("oil")
 }
 
 test "a car that can't be planned is refused" {
-  expect plan_of(sample.replace("fuel", "oil")) fails Problem.repeated_name("oil")
-  expect plan_of(sample.replace(": 6}", ": 3}")) fails Problem.too_few_entries(4)
-  expect plan_of(sample.replace(": 6}", ": 4}")) succeeds
-  expect plan_of(sample.replace(`"decimals": 2`, `"decimals": 4`)) fails Problem.in_channel(
-    "fuel",
-    :value_too_large,
-  )
-  expect parse(
-    `{"logger": {"adc_bits": 8, "reference_volts": 5, "table_entries": 6}, "channels": []}`
-  ) fails Problem.no_channels
+  expect plan_of(CarFile { ..sample, table_entries: 3 }) fails Problem.too_few_entries(4)
+  expect plan_of(CarFile { ..sample, table_entries: 4 }) succeeds
+  too_fine = CarFile { ..sample, channels: [oil, ChannelFile { ..fuel, decimals: 4 }] }
+  expect plan_of(too_fine) fails Problem.in_channel("fuel", :value_too_large)
 }
 
 // A count is a millivolt.
-const one_channel = `
-  {
-    "logger": {"adc_bits": 10, "reference_volts": 1.024, "table_entries": 6},
-    "channels": [
-      {"name": "oil", "sensor": "p", "circuit": {"type": "direct"}, "decimals": 2, "accuracy": 1}
-    ]
-  }
-  `
+const one_channel = CarFile {
+  adc_bits: 10,
+  reference_volts: 1.024,
+  table_entries: 6,
+  channels: [ChannelFile { decimals: 2, accuracy: 1.0 }],
+}
 
 // Each is a whole number of bar, and how far its signal strays.
 type Strays = List<(u8, i8)> where it.size <= 12
@@ -147,7 +149,7 @@ test "a channel that's ok reads every row in its range to within its accuracy" (
   )
 
   text = rows.map(((bar, count)) => "{bar},0.{count.zero_pad(3)}\n").join("")
-  var car = parse(one_channel)
+  var car = parse(one_channel.json())
   car.channels[0].fit = fit
   car.channels[0].accuracy = Accuracy(curve.Amount.units(2_000 * (1 + Int(leeway))))
   plan = car.plan([bench.parse("bar,volts\n{text}", fit)])
@@ -177,7 +179,7 @@ test "a range gives the counts that it needs, so long as the bench and the logge
   rows = [start, end][..].map(quarters => "{sign * quarters},{F64(quarters) / 4.0}\n")
   sensor = bench.parse("bar,volts\n{rows.join("")}", fit)
 
-  var car = parse(one_channel)
+  var car = parse(one_channel.json())
   car.logger = Logger { adc_bits: 3, reference_volts: 8.0, table_entries: 6 }
   car.channels[0].fit = fit
   whole = car.plan([sensor]).channels[0].share.calibration.curve

@@ -1,24 +1,22 @@
 import random
 import ./bench
+import ./car_files { CarFile, ChannelFile }
 import ./fitting { Fit }
 
 // A count is a volt, so the curves can be worked out by hand.
-const description = `
-  {
-    "logger": {"adc_bits": 4, "reference_volts": 16, "table_entries": 6},
-    "channels": [
-      {"name": "oil, main", "sensor": "straight", "circuit": {"type": "direct"},
-        "decimals": 1, "accuracy": 0.05},
-      {"name": "air", "sensor": "bent", "circuit": {"type": "direct"},
-        "decimals": 0, "accuracy": 0.5},
-      {"name": "fuel", "sensor": "thirds", "circuit": {"type": "direct"},
-        "decimals": 0, "accuracy": 0.1}
-    ]
-  }
-  `
+const blue = CarFile {
+  adc_bits: 4,
+  reference_volts: 16.0,
+  table_entries: 6,
+  channels: [
+    ChannelFile { name: "oil, main", sensor: "straight", decimals: 1, accuracy: 0.05 },
+    ChannelFile { name: "air", sensor: "bent", decimals: 0, accuracy: 0.5 },
+    ChannelFile { name: "fuel", sensor: "thirds", decimals: 0, accuracy: 0.1 },
+  ],
+}
 
 fn sample_plan() -> Plan {
-  car.parse(description).plan([
+  car.parse(blue.json()).plan([
     bench.parse("bar,volts\n-1.5,0\n1.5,3"),
     bench.parse("degC,volts\n20,4\n4,5\n0,6"),
     bench.parse("bar,volts\n0,2\n1,5"),
@@ -67,7 +65,7 @@ test "the error sheet names each miss with its cause, and each range that was cu
 
 test "every range that was cut has a note, with its ends rounded to the channel's decimals" {
   sensor = bench.parse("bar,volts\n-2.66,0\n13.34,16")
-  sheet = error_sheet("blue", car.parse(description).plan([sensor, sensor, sensor]))
+  sheet = error_sheet("blue", car.parse(blue.json()).plan([sensor, sensor, sensor]))
   cut = "was measured to an end of the logger's input or beyond, so its range is cut to"
   expect sheet.lines().last_items(3) == [
     "Note: oil, main {cut} -1.7 to 11.3 bar.",
@@ -78,15 +76,16 @@ test "every range that was cut has a note, with its ends rounded to the channel'
 
 test "a channel with a range has no note, since none of its range was cut" {
   sensor = bench.parse("bar,volts\n0,0\n16,16")
-  range = each("[3, 9]", "[1, 14]")
-  described = car.parse(description.replace(`"air",`, "\"air\", \"range\": {range},"))
+  var file = blue
+  file.channels[1].range = each("[3, 9]", "[1, 14]")
+  described = car.parse(file.json())
   sheet = error_sheet("blue", described.plan([sensor, sensor, sensor]))
   expect sheet.contains("Note: fuel ") and not sheet.contains("Note: air ")
 }
 
 test "a gap's ends are rounded as ranges are, and may be beyond what the logger holds" {
   sensor = bench.parse("bar,volts\n-1.25,1\n-0.25,2\n900000.75,900003")
-  text = summary("blue", car.parse(description).plan([sensor, sensor, sensor]))
+  text = summary("blue", car.parse(blue.json()).plan([sensor, sensor, sensor]))
   expect text.lines().last_items(3) == [
     "  GAP oil, main: nothing measured from -0.2 to 900000.8 bar",
     "  GAP air: nothing measured from 0 to 900001 bar",
@@ -97,7 +96,7 @@ test "a gap's ends are rounded as ranges are, and may be beyond what the logger 
 test "a miss with scatter names its line, and says whether any table could help" {
   // The curve is 2 bar a volt from 0.25, and the repeats are 0.1 bar from it.
   sensor = bench.parse("bar,volts\n0.25,1\n4.25,2.95\n4.25,3.05\n8.25,5")
-  text = summary("blue", car.parse(description).plan([sensor, sensor, sensor]))
+  text = summary("blue", car.parse(blue.json()).plan([sensor, sensor, sensor]))
   scatter = "bar, plus scatter of 0.100000 at line 3"
   expect text.lines() == [
     "blue: 1 of 3 channels within accuracy, 6 of 6 entries used",
@@ -119,7 +118,7 @@ test "the order of a bench's rows changes no table, threshold or scatter" (
     rows.push("{level % 13},{F64(level % 13) + 1.1 + F64(stray) / 1000.0}")
   }
 
-  var described = car.parse(description)
+  var described = car.parse(blue.json())
   for edit channel in described.channels { channel.fit = fit }
 
   [before, after] = List.filled_by(2, _ => {
