@@ -1,6 +1,6 @@
 import ./car_files { CarFile, ChannelFile }
 
-const oil = ChannelFile { decimals: 1, accuracy: 0.2 }
+const oil = ChannelFile { name: "oil", decimals: 1, accuracy: 0.2 }
 const fuel = ChannelFile { name: "fuel", decimals: 2, accuracy: 0.001 }
 
 const sample = CarFile {
@@ -130,7 +130,7 @@ const one_channel = CarFile {
   adc_bits: 10,
   reference_volts: 1.024,
   table_entries: 6,
-  channels: [ChannelFile { decimals: 2, accuracy: 1.0 }],
+  channels: [ChannelFile { name: "oil", decimals: 2, accuracy: 1.0 }],
 }
 
 // Each is a whole number of bar, and how far its signal strays.

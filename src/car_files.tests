@@ -11,13 +11,18 @@ pub data CarFile {
 }
 
 pub data ChannelFile {
-  name: Text = "oil",
+  name: Text,
   sensor: Text = "p",
   circuit: Text = `{"type": "direct"}`,  // As it's written in the file.
   decimals: Int,
   accuracy: F64,
   fit: Text? = none,
   range: Text? = none,  // As it's written in the file, such as [10, 60].
+}
+
+// A logger like a real one, with 12 bits and 5 V.
+pub fn twelve_bit_car(table_entries: Int, take channels: List<ChannelFile>) -> CarFile {
+  CarFile { adc_bits: 12, reference_volts: 5.0, table_entries, channels }
 }
 
 pub fn CarFile.json(self) -> Text {

@@ -3,23 +3,18 @@ import sim
 import server/scenarios {
   CommandResult, check_concurrent, read_file, remove_file, run_command, write_file,
 }
+import ./car_files { CarFile, ChannelFile, twelve_bit_car }
 
 // A count is a volt.
-const blue = `
-  {
-    "logger": {"adc_bits": 4, "reference_volts": 16, "table_entries": 3},
-    "channels": [
-      {"name": "oil", "sensor": "p", "circuit": {"type": "direct"}, "decimals": 0, "accuracy": 0.5}
-    ]
-  }
-  `
+const blue_oil = ChannelFile { name: "oil", decimals: 0, accuracy: 0.5 }
+const blue = CarFile { adc_bits: 4, reference_volts: 16.0, table_entries: 3, channels: [blue_oil] }
 
 // Two teams that have the same car, with different measurements.
 fn with_teams(scene: fn()) {
   files = [
-    ("team/cars/blue.json", blue),
+    ("team/cars/blue.json", blue.json()),
     ("team/sensors/p.csv", "bar,volts\n0,4\n4,5\n20,6\n"),
-    ("other/cars/blue.json", blue),
+    ("other/cars/blue.json", blue.json()),
     ("other/sensors/p.csv", "bar,volts\n0,1\n8,9\n"),
   ]
   scenarios.run(main, autostart: false, files: files.map(x => (x.0, x.1.bytes)), scene)
@@ -28,6 +23,16 @@ fn with_teams(scene: fn()) {
 fn blue_files(out: Str) -> List<Text?> {
   ["tables.csv", "faults.csv", "errors.txt"][..].map(kind => read_file("{out}/blue.{kind}"))
 }
+
+fn write_sensor(name: Str, text: Str) { write_file("team/sensors/{name}.csv", text) }
+fn write_car(name: Str, file: CarFile) { write_file("team/cars/{name}.json", file.json()) }
+
+fn expect_refusal(arguments: Str, message: Str) {
+  expect run_command(arguments) == CommandResult { exit_code: 2, stderr: "caltables: {message}\n" }
+  expect blue_files("out") == [none, none, none]
+}
+
+const pull_up = `{"type": "pull_up", "ohms": 1000, "supply_volts": 5}`
 
 const oil_gap = "  GAP oil: nothing measured from 4 to 20 bar\n"
 const blue_summary = "blue: 1 of 1 channels within accuracy, 3 of 3 entries used\n{oil_gap}"
@@ -50,7 +55,7 @@ test "a car gets its three files, and other files in cars are passed over" with 
 
 test "a miss in any car is named, exits with 1, and still gets its files" with scenarios {
   with_teams(() => {
-    write_file("team/cars/amber.json", blue.replace(": 3}", ": 2}"))
+    write_car("amber", CarFile { ..blue, table_entries: 2 })
     stdout = "amber: 0 of 1 channels within accuracy, 2 of 2 entries used\n"
       + "  MISS oil: off by up to 3.000000 bar, where 0.5 is allowed; needs 3 entries, and has 2\n"
       + oil_gap
@@ -63,41 +68,25 @@ test "a miss in any car is named, exits with 1, and still gets its files" with s
 test "a car whose name has a dot doesn't overwrite another's files" with scenarios {
   with_teams(() => {
     expect run_command("team alone").exit_code == 0
-    write_file("team/cars/blue.wet.json", blue.replace("oil", "fuel"))
+    write_car("blue.wet", CarFile { ..blue, channels: [ChannelFile { ..blue_oil, name: "fuel" }] })
     expect run_command("team out").exit_code == 0
     expect blue_files("out") == blue_files("alone")
     expect read_file("out/blue.wet.faults.csv") == "channel,fault_below,fault_above\nfuel,4,6\n"
   })
 }
 
-fn channel_json(name: Str, sensor: Str, decimals: Int, accuracy: F64) -> Text {
-  `{"circuit": {"type": "direct"}, `
-    + "\"name\": \"{name}\", \"sensor\": \"{sensor}\", "
-    + "\"decimals\": {decimals}, \"accuracy\": {accuracy}}"
-}
-
-// A count is a volt here too.
-const three_bits = `"adc_bits": 3, "reference_volts": 8`
-
-fn write_car(name: Str, entries: Int, channels: [Text], converter: Str = three_bits) {
-  logger = "\{{converter}, \"table_entries\": {entries}}"
-  description = "\{\"logger\": {logger}, \"channels\": [{channels.join(", ")}]}"
-  write_file("team/cars/{name}.json", description)
-}
-
 test "a wide gap is named on the terminal and on the sheet, and isn't a miss" with scenarios {
-  description = `
-    {
-      "logger": {"adc_bits": 12, "reference_volts": 5, "table_entries": 16},
-      "channels": [
-        {"name": "exhaust", "sensor": "pt", "decimals": 0, "accuracy": 5,
-          "circuit": {"type": "pull_up", "ohms": 1000, "supply_volts": 5}}
-      ]
-    }
-    `
+  exhaust = ChannelFile {
+    name: "exhaust",
+    sensor: "pt",
+    circuit: pull_up,
+    decimals: 0,
+    accuracy: 5.0,
+  }
+
   with_teams(() => {
-    write_file("team/sensors/pt.csv", "degC,ohms\n0,200.0\n25,219.1\n1000,848.7\n")
-    write_file("team/cars/blue.json", description)
+    write_sensor("pt", "degC,ohms\n0,200.0\n25,219.1\n1000,848.7\n")
+    write_car("blue", twelve_bit_car(table_entries: 16, [exhaust]))
     stdout = "blue: 1 of 1 channels within accuracy, 16 of 16 entries used\n"
       + "  GAP exhaust: nothing measured from 25 to 1000 degC\n"
     expect run_command("team out") == CommandResult { stdout }
@@ -107,14 +96,17 @@ test "a wide gap is named on the terminal and on the sheet, and isn't a miss" wi
 
 test "a bench of two values, or with a gap of exactly 55%, isn't named" with scenarios {
   with_teams(() => {
-    write_file("team/sensors/ends.csv", "bar,volts\n0,1\n10,6\n0,1\n")
-    write_file("team/sensors/edge.csv", "bar,volts\n0,1\n5.5,3.75\n10,6\n")
-    write_file("team/sensors/over.csv", "bar,volts\n0,1\n5.6,3.8\n10,6\n")
-    write_car("blue", 6, [
-      channel_json("fuel", "ends", decimals: 1, accuracy: 0.1),
-      channel_json("oil", "edge", decimals: 1, accuracy: 0.1),
-      channel_json("water", "over", decimals: 1, accuracy: 0.1),
-    ])
+    write_sensor("ends", "bar,volts\n0,1\n10,6\n0,1\n")
+    write_sensor("edge", "bar,volts\n0,1\n5.5,3.75\n10,6\n")
+    write_sensor("over", "bar,volts\n0,1\n5.6,3.8\n10,6\n")
+    write_car("blue", CarFile {
+      table_entries: 6,
+      channels: [
+        ChannelFile { name: "fuel", sensor: "ends", decimals: 1, accuracy: 0.1 },
+        ChannelFile { name: "oil", sensor: "edge", decimals: 1, accuracy: 0.1 },
+        ChannelFile { name: "water", sensor: "over", decimals: 1, accuracy: 0.1 },
+      ],
+    })
 
     stdout = "blue: 3 of 3 channels within accuracy, 6 of 6 entries used\n"
       + "  GAP water: nothing measured from 0.0 to 5.6 bar\n"
@@ -124,14 +116,21 @@ test "a bench of two values, or with a gap of exactly 55%, isn't named" with sce
 
 test "a car's gaps follow its misses, in the order of its channels" with scenarios {
   with_teams(() => {
-    write_file("team/sensors/falls.csv", "bar,volts\n8,1\n6,2\n-2,6\n")
-    write_file("team/sensors/t.csv", "degC,volts\n0.4,1\n2.4,2\n4.4,3\n6.4,4\n8.4,5\n10.4,6\n")
-    write_car("red", 2, [channel_json("air", "t", decimals: 1, accuracy: 0.1)])
-    write_car("blue", 6, [
-      channel_json("oil", "falls", decimals: 2, accuracy: 0.1),
-      channel_json("air", "t", decimals: 0, accuracy: 0.1),
-      channel_json("fuel", "falls", decimals: 0, accuracy: 1.0),
-    ])
+    write_sensor("falls", "bar,volts\n8,1\n6,2\n-2,6\n")
+    write_sensor("t", "degC,volts\n0.4,1\n2.4,2\n4.4,3\n6.4,4\n8.4,5\n10.4,6\n")
+    write_car("red", CarFile {
+      table_entries: 2,
+      channels: [ChannelFile { name: "air", sensor: "t", decimals: 1, accuracy: 0.1 }],
+    })
+
+    write_car("blue", CarFile {
+      table_entries: 6,
+      channels: [
+        ChannelFile { name: "oil", sensor: "falls", decimals: 2, accuracy: 0.1 },
+        ChannelFile { name: "air", sensor: "t", decimals: 0, accuracy: 0.1 },
+        ChannelFile { name: "fuel", sensor: "falls", decimals: 0, accuracy: 1.0 },
+      ],
+    })
 
     stdout = """
       blue: 2 of 3 channels within accuracy, 6 of 6 entries used
@@ -146,19 +145,22 @@ test "a car's gaps follow its misses, in the order of its channels" with scenari
 }
 
 // No table can show air's 0.4 degC any closer than 0, and oil needs an entry at each of six counts.
-fn write_rivals(entries: Int, air_accuracy: F64) {
-  write_file("team/sensors/p.csv", "bar,volts\n0,1\n1,2\n3,3\n6,4\n10,5\n15,6\n")
-  write_file("team/sensors/t.csv", "degC,volts\n0.4,1\n2,2\n5,3\n9,4\n14,5\n20,6\n")
-  write_car("blue", entries, [
-    channel_json("air", "t", decimals: 0, accuracy: air_accuracy),
-    channel_json("oil", "p", decimals: 2, accuracy: 0.01),
-  ])
+fn write_rivals(table_entries: Int, air_accuracy: F64) {
+  write_sensor("p", "bar,volts\n0,1\n1,2\n3,3\n6,4\n10,5\n15,6\n")
+  write_sensor("t", "degC,volts\n0.4,1\n2,2\n5,3\n9,4\n14,5\n20,6\n")
+  write_car("blue", CarFile {
+    table_entries,
+    channels: [
+      ChannelFile { name: "air", sensor: "t", decimals: 0, accuracy: air_accuracy },
+      ChannelFile { name: "oil", decimals: 2, accuracy: 0.01 },
+    ],
+  })
 }
 
 test "an impossible accuracy doesn't starve another channel, and is shown as asked" with scenarios {
   asked = each(0.001, 0.3)
   with_teams(() => {
-    write_rivals(entries: 6, air_accuracy: asked)
+    write_rivals(table_entries: 6, air_accuracy: asked)
     stdout = """
       blue: 0 of 2 channels within accuracy, 6 of 6 entries used
         MISS air: off by up to 2.000000 degC, where {asked} is allowed; no table can meet that with decimals set to 0
@@ -170,10 +172,10 @@ test "an impossible accuracy doesn't starve another channel, and is shown as ask
 }
 
 test "changing one impossible accuracy to another leaves the car's tables alone" with scenarios {
-  entries = each(4..=12)
+  table_entries = each(4..=12)
   with_teams(() => {
     for (out, air_accuracy) in [("before", 0.000_001), ("after", 0.399_999)] {
-      write_rivals(entries, air_accuracy)
+      write_rivals(table_entries, air_accuracy)
       expect run_command("team {out}").exit_code == 1
     }
 
@@ -183,7 +185,7 @@ test "changing one impossible accuracy to another leaves the car's tables alone"
 
 test "an impossible accuracy is still a miss when its error is under half a step" with scenarios {
   with_teams(() => {
-    write_rivals(entries: 10, air_accuracy: 0.001)
+    write_rivals(table_entries: 10, air_accuracy: 0.001)
     stdout = """
       blue: 1 of 2 channels within accuracy, 10 of 10 entries used
         MISS air: off by up to 0.400000 degC, where 0.001 is allowed; no table can meet that with decimals set to 0
@@ -195,12 +197,15 @@ test "an impossible accuracy is still a miss when its error is under half a step
 
 test "scatter counts beyond the converter's reach, and beyond the curve's end" with scenarios {
   with_teams(() => {
-    write_file("team/sensors/p.csv", "bar,volts\n0,1\n4,2.9\n4,3.1\n8,5\n10,5.6\n10,5.6\n10,6.8\n")
-    write_file("team/sensors/q.csv", "bar,volts\n0,1\n4,3\n8,5\n16,8.75\n16,9.25\n20,11\n")
-    write_car("blue", 4, [
-      channel_json("oil", "p", decimals: 1, accuracy: 0.5),
-      channel_json("fuel", "q", decimals: 1, accuracy: 0.4),
-    ])
+    write_sensor("p", "bar,volts\n0,1\n4,2.9\n4,3.1\n8,5\n10,5.6\n10,5.6\n10,6.8\n")
+    write_sensor("q", "bar,volts\n0,1\n4,3\n8,5\n16,8.75\n16,9.25\n20,11\n")
+    write_car("blue", CarFile {
+      table_entries: 4,
+      channels: [
+        ChannelFile { name: "oil", decimals: 1, accuracy: 0.5 },
+        ChannelFile { name: "fuel", sensor: "q", decimals: 1, accuracy: 0.4 },
+      ],
+    })
 
     stdout = """
       blue: 0 of 2 channels within accuracy, 4 of 4 entries used
@@ -216,8 +221,10 @@ test "a stray repeat at a bench's end is a miss, on whichever side it strays" wi
   stray = each(0.3, 0.7)
   with_teams(() => {
     rows = "0,0.5\n".repeat(4) + "0,{stray}\n2.5,1.5\n5,2.5\n7.5,3.5\n10,4.5\n"
-    write_file("team/sensors/p.csv", "bar,volts\n{rows}")
-    write_car("blue", 16, [channel_json("oil", "p", decimals: 2, accuracy: 0.11)], twelve_bits)
+    write_sensor("p", "bar,volts\n{rows}")
+    write_car("blue", twelve_bit_car(table_entries: 16, [
+      ChannelFile { name: "oil", decimals: 2, accuracy: 0.11 },
+    ]))
     run = run_command("team out")
     scatter = if stray == 0.3 { "0.378012" } else { "0.423509" }
     expect run.exit_code == 1 and run.stdout.contains("plus scatter of {scatter} at line 6,")
@@ -226,17 +233,17 @@ test "a stray repeat at a bench's end is a miss, on whichever side it strays" wi
 
 test "a repeat beyond an end counts as far inside it, or at the other end" with scenarios {
   with_teams(() => {
-    write_file(
-      "team/sensors/p.csv",
-      "bar,volts\n10,1.125\n10,1.125\n10,1.125\n10,0.625\n30,3\n40,4\n60,6\n",
-    )
-    write_file("team/sensors/q.csv", "bar,volts\n10,2\n20,2.25\n20,5.25\n20,2.25\n20,2.25\n")
-    write_file("team/sensors/r.csv", "bar,volts\n10,0.75\n10,1.25\n30,3\n40,4\n60,6\n")
-    write_car("blue", 6, [
-      channel_json("oil", "p", decimals: 0, accuracy: 2.0),
-      channel_json("fuel", "q", decimals: 0, accuracy: 8.0),
-      channel_json("water", "r", decimals: 0, accuracy: 2.0),
-    ])
+    write_sensor("p", "bar,volts\n10,1.125\n10,1.125\n10,1.125\n10,0.625\n30,3\n40,4\n60,6\n")
+    write_sensor("q", "bar,volts\n10,2\n20,2.25\n20,5.25\n20,2.25\n20,2.25\n")
+    write_sensor("r", "bar,volts\n10,0.75\n10,1.25\n30,3\n40,4\n60,6\n")
+    write_car("blue", CarFile {
+      table_entries: 6,
+      channels: [
+        ChannelFile { name: "oil", decimals: 0, accuracy: 2.0 },
+        ChannelFile { name: "fuel", sensor: "q", decimals: 0, accuracy: 8.0 },
+        ChannelFile { name: "water", sensor: "r", decimals: 0, accuracy: 2.0 },
+      ],
+    })
 
     stdout = """
       blue: 0 of 3 channels within accuracy, 6 of 6 entries used
@@ -247,10 +254,6 @@ test "a repeat beyond an end counts as far inside it, or at the other end" with 
       """
     expect run_command("team out") == CommandResult { exit_code: 1, stdout }
   })
-}
-
-fn fitted(fit: Str, channel: Str) -> Text {
-  channel.replace(`"decimals"`, "\"fit\": \"{fit}\", \"decimals\"")
 }
 
 const noisy_sweep = """
@@ -267,14 +270,12 @@ const noisy_sweep = """
   -0.004,0.5013
   """
 
-const twelve_bits = `"adc_bits": 12, "reference_volts": 5`
-
 test "a noisy sweep is taken with a fit, and the sheet shows the fit and the scatter"
     with scenarios {
   with_teams(() => {
-    write_file("team/sensors/p.csv", noisy_sweep)
-    oil = channel_json("oil", "p", decimals: 3, accuracy: 0.02)
-    write_car("blue", 2, [fitted("line", oil)], twelve_bits)
+    write_sensor("p", noisy_sweep)
+    fitted = ChannelFile { name: "oil", decimals: 3, accuracy: 0.02, fit: "line" }
+    write_car("blue", twelve_bit_car(table_entries: 2, [fitted]))
     stdout = "blue: 1 of 1 channels within accuracy, 2 of 2 entries used\n"
     expect run_command("team out") == CommandResult { stdout }
     expect read_file("out/blue.errors.txt") == stdout + """
@@ -288,14 +289,14 @@ test "a noisy sweep is taken with a fit, and the sheet shows the fit and the sca
 
 test "a fit counts each repeat, and a scatter that equals the accuracy meets it" with scenarios {
   with_teams(() => {
-    write_file(
-      "team/sensors/p.csv",
-      "bar,volts\n0,1\n4.3,3\n3.9,3\n3.9,3\n3.9,3\n8,5\n6.3,4\n5.7,4\n10,6\n",
-    )
-    write_car("blue", 4, [
-      fitted("line", channel_json("oil", "p", decimals: 1, accuracy: 0.3)),
-      fitted("line", channel_json("fuel", "p", decimals: 1, accuracy: 0.299_999)),
-    ])
+    write_sensor("p", "bar,volts\n0,1\n4.3,3\n3.9,3\n3.9,3\n3.9,3\n8,5\n6.3,4\n5.7,4\n10,6\n")
+    write_car("blue", CarFile {
+      table_entries: 4,
+      channels: [
+        ChannelFile { name: "oil", decimals: 1, accuracy: 0.3, fit: "line" },
+        ChannelFile { name: "fuel", decimals: 1, accuracy: 0.299_999, fit: "line" },
+      ],
+    })
 
     stdout = """
       blue: 1 of 2 channels within accuracy, 4 of 4 entries used
@@ -308,9 +309,12 @@ test "a fit counts each repeat, and a scatter that equals the accuracy meets it"
 
 test "the entries that a channel needs go by what the scatter leaves" with scenarios {
   with_teams(() => {
-    write_file("team/sensors/p.csv", "bar,volts\n0,1\n1,2\n3.1,3\n2.9,3\n6,4\n10,5\n15,6\n")
-    for (name, entries, accuracy) in [("blue", 4, 0.3), ("green", 4, 0.35), ("red", 6, 0.1)] {
-      write_car(name, entries, [fitted("quadratic", channel_json("oil", "p", 2, accuracy))])
+    write_sensor("p", "bar,volts\n0,1\n1,2\n3.1,3\n2.9,3\n6,4\n10,5\n15,6\n")
+    for (name, table_entries, accuracy) in [("blue", 4, 0.3), ("green", 4, 0.35), ("red", 6, 0.1)] {
+      write_car(name, CarFile {
+        table_entries,
+        channels: [ChannelFile { name: "oil", decimals: 2, accuracy, fit: "quadratic" }],
+      })
     }
 
     stdout = """
@@ -325,28 +329,44 @@ test "the entries that a channel needs go by what the scatter leaves" with scena
 }
 
 test "a thermistor is fitted on its axes, and each channel has its own fit" with scenarios {
-  coolant = fitted("line", channel_json("coolant", "n", decimals: 1, accuracy: 0.5))
-  air = fitted("quadratic", channel_json("air", "n", decimals: 0, accuracy: 0.3))
-  brake = fitted("cubic", channel_json("brake", "p", decimals: 0, accuracy: 0.2))
-  pull_up = `"pull_up", "ohms": 1000, "supply_volts": 5`
-  amplifier = `"amplifier", "gain": 1, "offset_volts": -1000`
+  water = ChannelFile {
+    name: "coolant",
+    sensor: "n",
+    circuit: pull_up,
+    decimals: 1,
+    accuracy: 0.5,
+    fit: "line",
+  }
+
+  air = ChannelFile { ..water, name: "air", decimals: 0, accuracy: 0.3, fit: "quadratic" }
+  amplifier = `{"type": "amplifier", "gain": 1, "offset_volts": -1000}`
+  brake = ChannelFile {
+    name: "brake",
+    circuit: amplifier,
+    decimals: 0,
+    accuracy: 0.2,
+    fit: "cubic",
+  }
+
   with_teams(() => {
-    write_file(
-      "team/sensors/n.csv",
-      "degC,ntc_ohms\n0,5896\n20,2500\n40,1175\n60,596\n80,323\n100,187\n",
-    )
-    write_file(
-      "team/sensors/p.csv",
+    write_sensor("n", "degC,ntc_ohms\n0,5896\n20,2500\n40,1175\n60,596\n80,323\n100,187\n")
+    write_sensor(
+      "p",
       "bar,volts\n1,1001\n8,1002\n27.25,1003\n26.75,1003\n64,1004\n125,1005\n216,1006\n",
     )
-    thermistors = [coolant, air][..].map(channel => channel.replace(`"direct"`, pull_up))
-    write_car("blue", 4, thermistors, `"adc_bits": 2, "reference_volts": 5`)
-    write_car(
-      "red",
-      2,
-      [brake.replace(`"direct"`, amplifier)],
-      `"adc_bits": 2, "reference_volts": 4`,
-    )
+    write_car("blue", CarFile {
+      adc_bits: 2,
+      reference_volts: 5.0,
+      table_entries: 4,
+      channels: [water, air],
+    })
+
+    write_car("red", CarFile {
+      adc_bits: 2,
+      reference_volts: 4.0,
+      table_entries: 2,
+      channels: [brake],
+    })
 
     stdout = """
       blue: 0 of 2 channels within accuracy, 4 of 4 entries used
@@ -360,16 +380,10 @@ test "a thermistor is fitted on its axes, and each channel has its own fit" with
   })
 }
 
-fn ranged(range: Str, channel: Str) -> Text {
-  channel.replace(`"decimals"`, "\"range\": {range}, \"decimals\"")
-}
-
 const rising = "bar,volts\n0,1\n10,2\n30,3\n60,4\n100,5\n150,6\n"
 const falling = "bar,volts\n100,1\n50,2\n10,3\n-20,4\n-40,5\n-50,6\n"
 
-fn oil_with(range: Str) -> Text {
-  ranged(range, channel_json("oil", "p", decimals: 0, accuracy: 0.4))
-}
+const oil = ChannelFile { name: "oil", decimals: 0, accuracy: 0.4 }
 
 test "a table and its thresholds cover the range, rounded outward" with scenarios {
   (rows, range, first, last) = each(
@@ -380,8 +394,8 @@ test "a table and its thresholds cover the range, rounded outward" with scenario
     (falling, "[-30, 10]", 3, 5),
   )
   with_teams(() => {
-    write_file("team/sensors/p.csv", rows)
-    write_car("blue", 10, [oil_with(range)])
+    write_sensor("p", rows)
+    write_car("blue", CarFile { table_entries: 10, channels: [ChannelFile { ..oil, range }] })
     stdout = "blue: 1 of 1 channels within accuracy, {last - first + 1} of 10 entries used\n"
     expect run_command("team out") == CommandResult { stdout }
 
@@ -399,9 +413,13 @@ test "a table and its thresholds cover the range, rounded outward" with scenario
 
 test "the entries that a range saves go to a channel that needs them" with scenarios {
   with_teams(() => {
-    write_file("team/sensors/p.csv", rising)
-    fuel = channel_json("fuel", "p", decimals: 0, accuracy: 0.4)
-    write_car("blue", 9, [oil_with("[10, 60]"), fuel])
+    write_sensor("p", rising)
+    fuel = ChannelFile { name: "fuel", decimals: 0, accuracy: 0.4 }
+    write_car("blue", CarFile {
+      table_entries: 9,
+      channels: [ChannelFile { ..oil, range: "[10, 60]" }, fuel],
+    })
+
     stdout = "blue: 2 of 2 channels within accuracy, 9 of 9 entries used\n"
     expect run_command("team out") == CommandResult { stdout }
     expect read_file("out/blue.faults.csv")
@@ -410,9 +428,10 @@ test "the entries that a range saves go to a channel that needs them" with scena
 }
 
 test "a miss and the sheet go by the range's run of counts" with scenarios {
+  range = each("[10, 60]", "[15, 55]")
   with_teams(() => {
-    write_file("team/sensors/p.csv", rising)
-    write_car("blue", 2, [oil_with(each("[10, 60]", "[15, 55]"))])
+    write_sensor("p", rising)
+    write_car("blue", CarFile { table_entries: 2, channels: [ChannelFile { ..oil, range }] })
     stdout = """
       blue: 0 of 1 channels within accuracy, 2 of 2 entries used
         MISS oil: off by up to 3.000000 bar, where 0.4 is allowed; needs 3 entries, and has 2
@@ -430,12 +449,15 @@ test "a miss and the sheet go by the range's run of counts" with scenarios {
 
 test "scatter and a gap still count where they're outside the range" with scenarios {
   with_teams(() => {
-    write_file("team/sensors/p.csv", "bar,volts\n10,1\n20,2\n30,3\n40,4\n50,5\n59,6\n61,6\n")
-    write_file("team/sensors/q.csv", "bar,volts\n0,1\n10,2\n20,3\n30,4\n40,5\n200,6\n")
-    write_car("blue", 4, [
-      fitted("line", oil_with("[20, 40]")),
-      ranged("[10, 30]", channel_json("fuel", "q", decimals: 0, accuracy: 0.4)),
-    ])
+    write_sensor("p", "bar,volts\n10,1\n20,2\n30,3\n40,4\n50,5\n59,6\n61,6\n")
+    write_sensor("q", "bar,volts\n0,1\n10,2\n20,3\n30,4\n40,5\n200,6\n")
+    write_car("blue", CarFile {
+      table_entries: 4,
+      channels: [
+        ChannelFile { ..oil, fit: "line", range: "[20, 40]" },
+        ChannelFile { ..oil, name: "fuel", sensor: "q", range: "[10, 30]" },
+      ],
+    })
 
     stdout = """
       blue: 1 of 2 channels within accuracy, 4 of 4 entries used
@@ -450,17 +472,20 @@ test "scatter and a gap still count where they're outside the range" with scenar
 // At 12 bits and 5 V, its counts only reach from 0.001221 to 9.998779 bar.
 const gauge = "bar,volts\n0,0.5\n10,4.5\n"
 
-fn gauge_json(name: Str, range: Str) -> Text {
-  ranged(range, channel_json(name, "p", decimals: 2, accuracy: 0.05))
-}
+const gauge_oil = ChannelFile { name: "oil", decimals: 2, accuracy: 0.05 }
 
 test "a range may end where the bench does, though no count falls there" with scenarios {
   with_teams(() => {
-    write_file("team/sensors/p.csv", gauge)
-    write_file("team/sensors/q.csv", "bar,volts\n120,1.5\n100,2\n60,3\n30,4\n10,5\n0,5.5\n")
-    gauges = [gauge_json("oil", "[0, 8]"), fitted("line", gauge_json("fuel", "[0, 10]"))]
-    write_car("blue", 4, gauges, twelve_bits)
-    write_car("red", 10, [ranged("[0, 120]", channel_json("oil", "q", decimals: 0, accuracy: 0.4))])
+    write_sensor("p", gauge)
+    write_sensor("q", "bar,volts\n120,1.5\n100,2\n60,3\n30,4\n10,5\n0,5.5\n")
+    write_car("blue", twelve_bit_car(table_entries: 4, [
+      ChannelFile { ..gauge_oil, range: "[0, 8]" },
+      ChannelFile { ..gauge_oil, name: "fuel", fit: "line", range: "[0, 10]" },
+    ]))
+    write_car("red", CarFile {
+      table_entries: 10,
+      channels: [ChannelFile { ..oil, sensor: "q", range: "[0, 120]" }],
+    })
 
     stdout = """
       blue: 2 of 2 channels within accuracy, 4 of 4 entries used
@@ -475,15 +500,15 @@ test "a range may end where the bench does, though no count falls there" with sc
 }
 
 test "a count that's exactly on the bench's end gives a reading, even at 0 ohms" with scenarios {
-  (rows, converter, decimals, thresholds) = each(
-    ("bar,ohms\n-0.5,180\n0.5,0\n", `"adc_bits": 12, "reference_volts": 4.096`, 2, "2797,3300"),
-    ("L,ohms\n0,300\n30,0\n", `"adc_bits": 3, "reference_volts": 4.4`, 0, "5,6"),
+  (rows, adc_bits, reference_volts, decimals, thresholds) = each(
+    ("bar,ohms\n-0.5,180\n0.5,0\n", 12, 4.096, 2, "2797,3300"),
+    ("L,ohms\n0,300\n30,0\n", 3, 4.4, 0, "5,6"),
   )
-  fuel = channel_json("fuel", "p", decimals, accuracy: 0.4)
-    .replace(`"direct"`, `"pull_down", "ohms": 1000, "supply_volts": 3.3`)
+  pull_down = `{"type": "pull_down", "ohms": 1000, "supply_volts": 3.3}`
+  fuel = ChannelFile { name: "fuel", circuit: pull_down, decimals, accuracy: 0.4 }
   with_teams(() => {
-    write_file("team/sensors/p.csv", rows)
-    write_car("blue", 2, [fuel], converter)
+    write_sensor("p", rows)
+    write_car("blue", CarFile { adc_bits, reference_volts, table_entries: 2, channels: [fuel] })
     stdout = "blue: 1 of 1 channels within accuracy, 2 of 2 entries used\n"
     expect run_command("team out") == CommandResult { stdout }
     expect read_file("out/blue.faults.csv")
@@ -491,39 +516,34 @@ test "a count that's exactly on the bench's end gives a reading, even at 0 ohms"
   })
 }
 
-fn expect_refusal(arguments: Str, message: Str) {
-  expect run_command(arguments) == CommandResult { exit_code: 2, stderr: "caltables: {message}\n" }
-  expect blue_files("out") == [none, none, none]
-}
-
 test "a mistake in one car is named, and nothing is written for any" with scenarios {
-  (good, bad, message) = each(
-    (`"p"`, `"q"`, "team/sensors/q.csv: no such file or folder"),
+  (channel, table_entries, message) = each(
+    (ChannelFile { ..blue_oil, sensor: "q" }, 3, "team/sensors/q.csv: no such file or folder"),
     (
-      `"p"`,
-      `"../../other/sensors/p"`,
+      ChannelFile { ..blue_oil, sensor: "../../other/sensors/p" },
+      3,
       "team/sensors/../../other/sensors/p.csv: the path or the operation is invalid",
     ),
     (
-      `"decimals": 0`,
-      `"decimals": 9`,
+      ChannelFile { ..blue_oil, decimals: 9 },
+      3,
       `team/cars/red.json: "channels[0].decimals": must be 0 to 4`,
     ),
     (
-      ": 3}",
-      ": 1}",
+      blue_oil,
+      1,
       "team/cars/red.json: table_entries must be at least 2, which is two for each channel",
     ),
   )
   with_teams(() => {
-    write_file("team/cars/red.json", blue.replace(good, bad))
+    write_car("red", CarFile { ..blue, table_entries, channels: [channel] })
     expect_refusal("team out", message)
   })
 }
 
 test "a mistake in a sensor's file is named" with scenarios {
   with_teams(() => {
-    write_file("team/sensors/p.csv", "bar,volts\n0,4\n4,five\n")
+    write_sensor("p", "bar,volts\n0,4\n4,five\n")
     expect_refusal("team out", "team/sensors/p.csv: line 3: expected two numbers")
   })
 }
@@ -531,31 +551,37 @@ test "a mistake in a sensor's file is named" with scenarios {
 const thermistor_rows =
   "-20,15462\n0,5896\n20,2500\n40,1175\n60,596\n80,323\n100,187\n120,113\n140,71\n"
 
-fn coolant_json() -> Text {
-  channel_json("coolant", "ntc", decimals: 1, accuracy: 0.5)
-    .replace(`"direct"`, `"pull_up", "ohms": 1000, "supply_volts": 5`)
+const coolant = ChannelFile {
+  name: "coolant",
+  sensor: "ntc",
+  circuit: pull_up,
+  decimals: 1,
+  accuracy: 0.5,
 }
 
 test "a thermistor that's headed ohms is refused, and ntc_ohms is suggested" with scenarios {
-  coolant = each(coolant_json(), fitted("cubic", coolant_json()))
+  fit = each<Text?>(none, "cubic")
   with_teams(() => {
-    write_file("team/sensors/ntc.csv", "degC,ohms\n{thermistor_rows}")
-    write_car("blue", 32, [coolant], twelve_bits)
+    write_sensor("ntc", "degC,ohms\n{thermistor_rows}")
+    write_car("blue", twelve_bit_car(table_entries: 32, [ChannelFile { ..coolant, fit }]))
     reason = "its resistance falls as it warms, like a thermistor's, so head it ntc_ohms, not ohms"
     expect_refusal("team out", "team/sensors/ntc.csv: {reason}")
   })
 }
 
 test "the entry that one channel turns out not to need cures another's miss" with scenarios {
-  oil = channel_json("oil", "oil", decimals: 1, accuracy: 0.1)
-    .replace(`"direct"`, `"shunt", "ohms": 250`)
+  shunt = `{"type": "shunt", "ohms": 250}`
+  pressure = ChannelFile { name: "oil", sensor: "oil", circuit: shunt, decimals: 1, accuracy: 0.1 }
   with_teams(() => {
-    write_file("team/sensors/ntc.csv", "degC,ntc_ohms\n{thermistor_rows}")
-    write_file(
-      "team/sensors/oil.csv",
-      "bar,milliamps\n0,3.983\n7.5,8.005\n15,11.933\n22.5,16.007\n30,20.047\n",
-    )
-    write_car("blue", 12, [coolant_json(), oil], `"adc_bits": 10, "reference_volts": 5`)
+    write_sensor("ntc", "degC,ntc_ohms\n{thermistor_rows}")
+    write_sensor("oil", "bar,milliamps\n0,3.983\n7.5,8.005\n15,11.933\n22.5,16.007\n30,20.047\n")
+    write_car("blue", CarFile {
+      adc_bits: 10,
+      reference_volts: 5.0,
+      table_entries: 12,
+      channels: [coolant, pressure],
+    })
+
     stdout = "blue: 2 of 2 channels within accuracy, 12 of 12 entries used\n"
     expect run_command("team out") == CommandResult { stdout }
   })
@@ -563,9 +589,11 @@ test "the entry that one channel turns out not to need cures another's miss" wit
 
 test "a noisy sweep is refused for a channel with no fit, and one is suggested" with scenarios {
   with_teams(() => {
-    write_file("team/sensors/p.csv", noisy_sweep)
-    oil = fitted("line", channel_json("oil", "p", decimals: 3, accuracy: 0.02))
-    write_car("blue", 4, [oil, channel_json("fuel", "p", decimals: 3, accuracy: 0.02)], twelve_bits)
+    write_sensor("p", noisy_sweep)
+    write_car("blue", twelve_bit_car(table_entries: 4, [
+      ChannelFile { name: "oil", decimals: 3, accuracy: 0.02, fit: "line" },
+      ChannelFile { name: "fuel", decimals: 3, accuracy: 0.02 },
+    ]))
     reason = "lines 2 and 11: the signal must keep rising, or keep falling, with the value. "
       + `If that's noise, give channel fuel a "fit" of "line", "quadratic" or "cubic"`
     expect_refusal("team out", "team/sensors/p.csv: {reason}")
@@ -586,8 +614,12 @@ test "a fit that turns, or has too few rows apart, is refused with its channel" 
     ),
   )
   with_teams(() => {
-    write_file("team/sensors/p.csv", "bar,volts\n{rows}\n")
-    write_car("blue", 6, [fitted(fit, channel_json("oil", "p", decimals: 1, accuracy: 1.0))])
+    write_sensor("p", "bar,volts\n{rows}\n")
+    write_car("blue", CarFile {
+      table_entries: 6,
+      channels: [ChannelFile { name: "oil", decimals: 1, accuracy: 1.0, fit }],
+    })
+
     expect_refusal("team out", message)
   })
 }
@@ -604,27 +636,23 @@ test "a range that's malformed, or beyond the curve, is refused" with scenarios 
     ),
   )
   with_teams(() => {
-    write_file("team/sensors/p.csv", rising)
-    write_car("blue", 10, [oil_with(range)])
+    write_sensor("p", rising)
+    write_car("blue", CarFile { table_entries: 10, channels: [ChannelFile { ..oil, range }] })
     expect_refusal("team out", "team/cars/blue.json: {message}")
   })
 }
 
 test "a range beyond the bench or the logger, or of just one count, is refused" with scenarios {
   beyond = "goes beyond what its bench and its logger cover, which is"
-  (range, volts, reason) = each(
+  (range, reference_volts, reason) = each(
     ("[-1e-06, 8]", 5.0, "{beyond} 0.001221 to 9.998779"),
     ("[0, 8]", 3.3, "{beyond} 0.000793 to 6.995972"),
     ("[0, 0.001]", 5.0, "leaves fewer than two of the counts that its bench covers"),
   )
   with_teams(() => {
-    write_file("team/sensors/p.csv", gauge)
-    write_car(
-      "blue",
-      4,
-      [gauge_json("oil", range)],
-      "\"adc_bits\": 12, \"reference_volts\": {volts}",
-    )
+    write_sensor("p", gauge)
+    channels: List<ChannelFile> = [ChannelFile { ..gauge_oil, range }]
+    write_car("blue", CarFile { adc_bits: 12, reference_volts, table_entries: 4, channels })
     expect_refusal("team out", "team/cars/blue.json: channel oil: its range {reason}")
   })
 }
@@ -632,7 +660,7 @@ test "a range beyond the bench or the logger, or of just one count, is refused" 
 test "a meter's overload code, or any row too large to compute with, is refused" with scenarios {
   rows = each("0,4\n4,5\n20,9.9e37", "0,4\n4,5\n20,1E+9", "4,4\n4.5,5\n-3e14,-1e14")
   with_teams(() => {
-    write_file("team/sensors/p.csv", "bar,volts\n{rows}\n")
+    write_sensor("p", "bar,volts\n{rows}\n")
     reason = "line 4: 1e9 or more is too large to use. Is it a meter's overload?"
     expect_refusal("team out", "team/sensors/p.csv: {reason}")
   })
@@ -641,7 +669,7 @@ test "a meter's overload code, or any row too large to compute with, is refused"
 test "a car whose file ends in .JSON is refused, with how to rename it" with scenarios {
   is_alone = each(false, true)
   with_teams(() => {
-    write_file("team/cars/RED.JSON", blue)
+    write_file("team/cars/RED.JSON", blue.json())
     if is_alone { remove_file("team/cars/blue.json") }
     expect_refusal(
       "team out",
@@ -665,7 +693,7 @@ test "a file that looks like a car either gets its tables or stops the run" with
   name = each("amber", "RED", "blue", "red.wet", "red.json", "Zoë 2")
   file = "{name}.{with_capitals("json", each(0..16))}"
   with_teams(() => {
-    write_file("team/cars/{file}", blue)
+    write_file("team/cars/{file}", blue.json())
     run = run_command("team out")
     if file.ends_with(".json") {
       expect run.exit_code == 0 and read_file("out/{name}.tables.csv") is not none
