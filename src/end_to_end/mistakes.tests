@@ -6,6 +6,9 @@ import ../main {
   write_sensor,
 }
 
+const oil = ChannelFile { name: "oil", decimals: 0, accuracy: 0.4 }
+const fuel = ChannelFile { ..oil, name: "fuel" }
+
 // Bit i of `capitals` says whether letter i is a capital.
 fn with_capitals(word: Str, capitals: Int) -> Text {
   var spelled = ""
@@ -42,6 +45,39 @@ test "a mistake in one car is named, and nothing is written for any" with scenar
   })
 }
 
+test "a logger needs two entries for each channel, and no fewer" with scenarios {
+  with_teams(() => {
+    write_sensor("p", "bar,volts\n0,1\n50,6\n")
+    write_car("blue", CarFile { table_entries: 2, channels: [oil] })
+    write_car("red", CarFile { table_entries: 3, channels: [oil, fuel] })
+    reason = "table_entries must be at least 4, which is two for each channel"
+    expect_refusal("team out", "team/cars/red.json: {reason}")
+  })
+}
+
+test "a name that two channels share is refused" with scenarios {
+  with_teams(() => {
+    write_sensor("p", "bar,volts\n0,1\n50,6\n")
+    write_car("blue", CarFile { table_entries: 6, channels: [oil, fuel, oil] })
+    expect_refusal("team out", "team/cars/blue.json: two channels are named oil")
+  })
+}
+
+test "a channel whose values go one step past 16 bits is refused, by name" with scenarios {
+  fine = ChannelFile { ..oil, decimals: 2 }
+  with_teams(() => {
+    write_sensor("p", "bar,volts\n0,1\n327.67,6\n")
+    write_sensor("q", "bar,volts\n0,1\n327.68,6\n")
+    write_car("blue", CarFile {
+      table_entries: 4,
+      channels: [fine, ChannelFile { ..fine, name: "brake", sensor: "q" }],
+    })
+
+    reason = "its values don't fit in 16 bits, so it needs fewer decimals or a larger unit"
+    expect_refusal("team out", "team/cars/blue.json: channel brake: {reason}")
+  })
+}
+
 test "a mistake in a sensor's file is named" with scenarios {
   with_teams(() => {
     write_sensor("p", "bar,volts\n0,4\n4,five\n")
@@ -60,7 +96,12 @@ test "a thermistor that's headed ohms is refused, and ntc_ohms is suggested" wit
 }
 
 test "a meter's overload code, or any row too large to compute with, is refused" with scenarios {
-  rows = each("0,4\n4,5\n20,9.9e37", "0,4\n4,5\n20,1E+9", "4,4\n4.5,5\n-3e14,-1e14")
+  rows = each(
+    "0,1\n50,6\n60,9.9e37",
+    "0,4\n4,5\n20,9.9e37",
+    "0,4\n4,5\n20,1E+9",
+    "4,4\n4.5,5\n-3e14,-1e14",
+  )
   with_teams(() => {
     write_sensor("p", "bar,volts\n{rows}\n")
     reason = "line 4: 1e9 or more is too large to use. Is it a meter's overload?"

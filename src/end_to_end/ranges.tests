@@ -171,3 +171,41 @@ test "a range beyond the bench or the logger, or of just one count, is refused" 
     expect_refusal("team out", "team/cars/blue.json: channel oil: its range {reason}")
   })
 }
+
+test "thresholds follow the bench through a divider, an amplifier or a loom" with scenarios {
+  divider = `{"type": "divider", "top_ohms": 3000, "bottom_ohms": 1000}`
+  amplifier = `{"type": "amplifier", "gain": -2, "offset_volts": 7}`
+  long_lead = `{"type": "pull_up", "ohms": 600, "supply_volts": 8, "lead_ohms": 10}`
+  exact = ChannelFile { ..oil, accuracy: 0.001 }
+  with_teams(() => {
+    write_sensor("p", "bar,volts\n0,4\n10,8\n30,12\n60,16\n")
+    write_sensor("q", "kPa,volts\n0,1.5\n10,2\n30,2.5\n60,3\n")
+    write_sensor("r", "L,ohms\n0,190\n10,350\n30,590\n60,990\n100,1790\n")
+    write_car("blue", CarFile {
+      table_entries: 20,
+      channels: [
+        ChannelFile { ..exact, circuit: divider },
+        ChannelFile { ..exact, name: "boost", sensor: "q", circuit: amplifier },
+        ChannelFile { ..exact, name: "fuel", sensor: "r", circuit: long_lead },
+      ],
+    })
+
+    stdout = "blue: 3 of 3 channels within accuracy, 13 of 20 entries used\n"
+    expect run_command("team out") == CommandResult { stdout }
+    expect read_file("out/blue.faults.csv")
+      == "channel,fault_below,fault_above\noil,1,4\nboost,1,4\nfuel,2,6\n"
+  })
+}
+
+test "a bench that reaches the converter's ends is cut there, and the sheet notes it"
+    with scenarios {
+  with_teams(() => {
+    write_sensor("p", "bar,volts\n0,0\n10,1\n30,2\n60,3\n100,4\n150,5\n210,6\n280,7\n")
+    write_car("blue", CarFile { table_entries: 10, channels: [oil] })
+    stdout = "blue: 1 of 1 channels within accuracy, 6 of 10 entries used\n"
+    expect run_command("team out") == CommandResult { stdout }
+    expect read_file("out/blue.faults.csv") == "channel,fault_below,fault_above\noil,1,6\n"
+    expect read_file("out/blue.errors.txt") is some(sheet)
+      and sheet.ends_with("so its range is cut to 10 to 210 bar.\n")
+  })
+}

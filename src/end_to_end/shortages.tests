@@ -71,3 +71,50 @@ test "the entry that one channel turns out not to need cures another's miss" wit
     expect run_command("team out") == CommandResult { stdout }
   })
 }
+
+test "the channel that needs the most goes short, and between equals, the later" with scenarios {
+  oil = ChannelFile { name: "oil", decimals: 0, accuracy: 0.4 }
+  fuel = ChannelFile { ..oil, name: "fuel" }
+  with_teams(() => {
+    write_sensor("p", "bar,volts\n0,1\n48,2\n100,3\n")
+    write_sensor("q", "bar,volts\n0,1\n10,2\n30,3\n60,4\n")
+    write_car("blue", CarFile { table_entries: 5, channels: [oil, fuel] })
+    write_car("red", CarFile {
+      table_entries: 5,
+      channels: [ChannelFile { ..oil, sensor: "q" }, fuel],
+    })
+
+    stdout = """
+      blue: 1 of 2 channels within accuracy, 5 of 5 entries used
+        MISS fuel: off by up to 1.000000 bar, where 0.4 is allowed; needs 3 entries, and has 2
+      red: 1 of 2 channels within accuracy, 5 of 5 entries used
+        MISS oil: off by up to 5.000000 bar, where 0.4 is allowed; needs 4 entries, and has 2
+
+      """
+    expect run_command("team out") == CommandResult { exit_code: 1, stdout }
+  })
+}
+
+test "a thermistor that's on whole steps in K can be out of reach in degF" with scenarios {
+  circuit = `{"type": "pull_up", "ohms": 1000, "supply_volts": 3}`
+  with_teams(() => {
+    write_sensor("k", "K,ntc_ohms\n600,250\n200,4000\n")
+    write_sensor("f", "degF,ntc_ohms\n620.33,250\n-99.67,4000\n")
+    write_car("blue", CarFile {
+      adc_bits: 2,
+      reference_volts: 4.0,
+      table_entries: 4,
+      channels: [
+        ChannelFile { name: "coolant", sensor: "k", circuit, decimals: 0, accuracy: 0.001 },
+        ChannelFile { name: "air", sensor: "f", circuit, decimals: 0, accuracy: 0.1 },
+      ],
+    })
+
+    stdout = """
+      blue: 1 of 2 channels within accuracy, 4 of 4 entries used
+        MISS air: off by up to 0.330000 degF, where 0.1 is allowed; no table can meet that with decimals set to 0
+
+      """
+    expect run_command("team out") == CommandResult { exit_code: 1, stdout }
+  })
+}
