@@ -346,42 +346,43 @@ def audit_car(name, car, printed):
     return misses
 
 
-def make_car(name, rng, bits, reference_volts, entries):
-    channels = [
-        {
-            "name": f"{name}-{i}",
-            "sensor": sensor,
-            "circuit": circuit,
-            "decimals": 2 if bits == 16 else rng.choice([0, 1, 2]),
-            "accuracy": rng.choice([0.03, 0.2, 0.75, 2]),
-        }
-        for i, (sensor, circuit) in enumerate(WIRINGS)
-    ]
-    logger = {"adc_bits": bits, "reference_volts": reference_volts, "table_entries": entries}
-    return {"logger": logger, "channels": channels}
+def make_channel(sensor, circuit, decimals, accuracy, fit=None):
+    channel = {"sensor": sensor, "circuit": circuit, "decimals": decimals, "accuracy": accuracy}
+    return {**channel, "fit": fit} if fit else channel
 
 
-def make_bent_car(name, rng, bits, entries):
+def straight_channels(rng, decimals=None):
     channels = []
-    for i, (sensor, circuit) in enumerate(BENT_WIRINGS):
-        decimals = rng.choice([3, 4] if sensor == "boost" else [0, 1])
-        accuracy = rng.choice([4, 6, 20, 90]) / 10 ** (decimals + 1)
-        wiring = {"name": f"{name}-{i}", "sensor": sensor, "circuit": circuit}
-        channels.append({**wiring, "decimals": decimals, "accuracy": accuracy})
-    logger = {"adc_bits": bits, "reference_volts": 5, "table_entries": entries}
-    return {"logger": logger, "channels": channels}
+    for sensor, circuit in WIRINGS:
+        places = rng.choice([0, 1, 2]) if decimals is None else decimals
+        channels.append(make_channel(sensor, circuit, places, rng.choice([0.03, 0.2, 0.75, 2])))
+    return channels
 
 
-def make_noisy_car(name, rng, bits, entries):
+def bent_channels(rng):
+    """Each accuracy is from just under half a step to nine steps."""
+    channels = []
+    for sensor, circuit in BENT_WIRINGS:
+        places = rng.choice([3, 4] if sensor == "boost" else [0, 1])
+        accuracy = rng.choice([4, 6, 20, 90]) / 10 ** (places + 1)
+        channels.append(make_channel(sensor, circuit, places, accuracy))
+    return channels
+
+
+def noisy_channels(rng):
+    """Each accuracy is a multiple of its bench's noise."""
     channels = []
     for sensor, (ideal, noise, fits) in NOISY.items():
         circuit = rng.choice([circuit for each, circuit in BENT_WIRINGS if each == ideal])
-        decimals = rng.choice([2, 3] if ideal == "boost" else [0, 1])
+        places = rng.choice([2, 3] if ideal == "boost" else [0, 1])
         accuracy = round(noise * rng.choice([1, 3, 4, 6, 60]), 6)
-        wiring = {"name": f"{name}-{sensor}", "sensor": sensor, "circuit": circuit}
-        fit = {"fit": rng.choice(fits)} if fits != [None] else {}
-        channels.append({**wiring, **fit, "decimals": decimals, "accuracy": accuracy})
-    logger = {"adc_bits": bits, "reference_volts": rng.choice([3.3, 5]), "table_entries": entries}
+        fit = None if fits == [None] else rng.choice(fits)
+        channels.append(make_channel(sensor, circuit, places, accuracy, fit))
+    return channels
+
+
+def make_car(channels, bits, entries, volts=5):
+    logger = {"adc_bits": bits, "reference_volts": volts, "table_entries": entries}
     return {"logger": logger, "channels": channels}
 
 
@@ -403,6 +404,37 @@ def with_bench_ranges(car):
     return car
 
 
+def make_cars(rng):
+    """Maps each car's name to its description."""
+    cars = {"widest": make_car(straight_channels(rng, decimals=2), 16, 256)}
+    for i in range(20):
+        bits, volts = rng.choice([6, 8, 10, 12]), rng.choice([3.3, 4.096, 5])
+        entries = rng.choice([14, 24, 48, 200])
+        cars[f"car{i}"] = make_car(straight_channels(rng), bits, entries, volts)
+    for i in range(12):
+        bits, entries = rng.choice([8, 10, 12]), rng.choice([8, 40, 120, 400])
+        cars[f"bent{i}"] = make_car(bent_channels(rng), bits, entries)
+    for i in range(12):
+        bits, entries = rng.choice([8, 10, 12]), rng.choice([10, 30, 120])
+        cars[f"noisy{i}"] = make_car(noisy_channels(rng), bits, entries, rng.choice([3.3, 5]))
+    for i in range(4):
+        bits, entries = rng.choice([8, 10, 12]), rng.choice([14, 30, 120])
+        for name, car in [
+            (f"ranged{i}", make_car(straight_channels(rng), bits, entries)),
+            (f"ranged-bent{i}", make_car(bent_channels(rng), bits, entries)),
+            (f"ranged-noisy{i}", make_car(noisy_channels(rng), bits, entries, rng.choice([3.3, 5]))),
+        ]:
+            cars[name] = with_ranges(car, rng)
+    cars["widest-ranged"] = with_ranges(make_car(bent_channels(rng), 16, 256), rng)
+    cars["bench-ranged"] = with_bench_ranges(make_car(bent_channels(rng), 12, 120))
+
+    # All the cars share one printout, so no two of their channels may have the same name.
+    for name, car in cars.items():
+        for i, channel in enumerate(car["channels"]):
+            channel["name"] = f"{name}-{i}"
+    return cars
+
+
 def write_team(cars):
     os.makedirs("team/sensors")
     os.makedirs("team/cars")
@@ -415,27 +447,7 @@ def write_team(cars):
 
 
 def main():
-    rng = random.Random(1)
-    cars = {"widest": make_car("widest", rng, 16, 5, 256)}
-    for i in range(20):
-        bits, volts = rng.choice([6, 8, 10, 12]), rng.choice([3.3, 4.096, 5])
-        cars[f"car{i}"] = make_car(f"car{i}", rng, bits, volts, rng.choice([14, 24, 48, 200]))
-    for i in range(12):
-        bits, entries = rng.choice([8, 10, 12]), rng.choice([8, 40, 120, 400])
-        cars[f"bent{i}"] = make_bent_car(f"bent{i}", rng, bits, entries)
-    for i in range(12):
-        bits, entries = rng.choice([8, 10, 12]), rng.choice([10, 30, 120])
-        cars[f"noisy{i}"] = make_noisy_car(f"noisy{i}", rng, bits, entries)
-    for i in range(4):
-        bits, entries = rng.choice([8, 10, 12]), rng.choice([14, 30, 120])
-        for name, car in [
-            (f"ranged{i}", make_car(f"ranged{i}", rng, bits, 5, entries)),
-            (f"ranged-bent{i}", make_bent_car(f"ranged-bent{i}", rng, bits, entries)),
-            (f"ranged-noisy{i}", make_noisy_car(f"ranged-noisy{i}", rng, bits, entries)),
-        ]:
-            cars[name] = with_ranges(car, rng)
-    cars["widest-ranged"] = with_ranges(make_bent_car("widest-ranged", rng, 16, 256), rng)
-    cars["bench-ranged"] = with_bench_ranges(make_bent_car("bench-ranged", rng, 12, 120))
+    cars = make_cars(random.Random(1))
     write_team(cars)
 
     run = subprocess.run([os.environ["PROGRAM"], "team", "out"], capture_output=True, text=True)
