@@ -44,11 +44,9 @@ pub fn Circuit.signal_at(self, volts: F64) -> F64? {
   }
 }
 
-// More than the dozen or so roundings on the way from this voltage on the pin to a signal can lose.
-// It's in volts, since a circuit can magnify it without limit.
-pub fn Circuit.rounding_at(self, volts: F64) -> F64 {
-  offset = if self is :amplifier(amplifier) { amplifier.offset_volts.abs() } else { 0.0 }
-  16.0 * F64.epsilon() * (volts + offset)
+// The voltage that the circuit adds on the way to the pin.
+pub fn Circuit.offset_volts(self) -> F64 {
+  if self is :amplifier(amplifier) { amplifier.offset_volts } else { 0.0 }
 }
 
 fn Bias.sensor_ohms(self, across_sensor: F64, across_resistor: F64) -> F64? {

@@ -1,5 +1,6 @@
 // One channel's curve: the true value at each raw count, from its sensor, circuit and converter.
 import ./bench { Bench }
+import ./bench_ends
 import ./circuit { Circuit, Positive }
 import ./logger { Count, Value, max_value }
 
@@ -183,7 +184,7 @@ spec fn is_covered(sensor: Bench, wiring: Circuit, converter: Converter, count: 
 // A count's signal, if the bench covers it, give or take rounding.
 spec fn signal_for(sensor: Bench, wiring: Circuit, converter: Converter, count: Count) -> F64? {
   volts = F64(count) * converter.reference_volts / F64(1 << converter.bits)
-  slack = slack_at(volts, wiring, converter)
+  slack = bench_ends.slack_at_pin(volts, wiring.offset_volts(), converter.volts_at(1))
   covered_signal(sensor, wiring, volts)
     else covered_signal(sensor, wiring, volts - slack)
     else covered_signal(sensor, wiring, volts + slack)
@@ -209,11 +210,10 @@ spec fn fits(millionths: Int?, step: Step) -> Bool {
   millionths is some(amount) and amount.abs() <= max_value * step
 }
 
-// Rounding may put a count that's exactly on the bench's end just beyond it, or even beyond the
-// circuit's supply. So a count that has no value is tried again a hair to each side.
+// A count that has no value is tried again a hair to each side, for the reason in bench_ends.stet.
 fn value_at(sensor: Bench, wiring: Circuit, converter: Converter, count: Int) -> F64? {
   volts = converter.volts_at(count)
-  slack = slack_at(volts, wiring, converter)
+  slack = bench_ends.slack_at_pin(volts, wiring.offset_volts(), converter.volts_at(1))
   value_for(sensor, wiring, volts)
     else value_for(sensor, wiring, volts - slack)
     else value_for(sensor, wiring, volts + slack)
@@ -221,11 +221,6 @@ fn value_at(sensor: Bench, wiring: Circuit, converter: Converter, count: Int) ->
 
 fn value_for(sensor: Bench, wiring: Circuit, volts: F64) -> F64? {
   sensor.law.value_at(try wiring.signal_at(volts))
-}
-
-// However much a huge offset loses, no count is tried anywhere near its neighbor.
-fn slack_at(volts: F64, wiring: Circuit, converter: Converter) -> F64 {
-  min(wiring.rounding_at(volts), converter.volts_at(1) / 1000.0)
 }
 
 // Returns none if the logger couldn't hold the value.

@@ -1,6 +1,7 @@
 // The least-squares polynomial through noisy points.
 import json { Json }
 import math
+import ./bench_ends { Span }
 import ./spline { Point }
 
 // A case's name is how a car's file asks for it.
@@ -81,19 +82,17 @@ fn count_well_apart(sorted: [F64]) -> Int {
   count
 }
 
-// Whether x is between the lowest point and the highest. Nothing was measured beyond those.
-pub fn Polynomial.covers(self, x: F64) -> Bool {
-  claim if -1e50 <= @low <= x <= @high <= 1e50 { result }
-  claim if result and @low.abs() <= 1e50 { x >= @low - 2e-12 * max(@low.abs(), 1.0) }
-  claim if result and @high.abs() <= 1e50 { x <= @high + 2e-12 * max(@high.abs(), 1.0) }
+// A polynomial is one piece, from its lowest point to its highest.
+pub fn Polynomial.span(self) -> Span {
+  claim identical(result.low, @low) and identical(result.high, @high)
 
-  @low - spline.slack_at(@low, @high) <= x <= @high + spline.slack_at(@high, @low)
+  Span { low: @low, low_neighbor: @high, high: @high, high_neighbor: @low }
 }
 
 pub fn Polynomial.at(self, x: F64) -> F64? {
-  claim (result is not none) == @covers(x)
+  claim (result is not none) == @span().covers(x)
 
-  if not @covers(x) { return none }
+  if not @span().covers(x) { return none }
   t = position(x, @low, @high)
   var y = 0.0, basis = 1.0, before = 0.0
   for term in @terms {

@@ -1,4 +1,5 @@
 // A sensor's law: the smooth curve from its signal to a temperature or a pressure.
+import ./bench_ends { Span }
 import ./fitting { Polynomial }
 import ./spline { Spline }
 
@@ -31,15 +32,18 @@ pub type Shape = spline(Spline) | polynomial(Polynomial)
 
 pub data Law { axes: Axes, shape: Shape }
 
-// Whether this signal is between the lowest and the highest that were measured.
-pub spec fn Law.covers(self, signal: F64) -> Bool {
+fn Law.span(self) -> Span {
   match @shape {
-    :spline(spline) => spline.covers(@axes.x_of(signal))
-    :polynomial(polynomial) => polynomial.covers(@axes.x_of(signal))
+    :spline(spline) => spline.span()
+    :polynomial(polynomial) => polynomial.span()
   }
 }
 
-// Returns the temperature or pressure that gives this signal, or none if it's beyond the bench's.
+// Whether this signal is between the law's ends, give or take rounding. A fit ends at the lowest
+// and the highest signal in any row, but a spline ends at the average of each end value's repeats.
+pub spec fn Law.covers(self, signal: F64) -> Bool { @span().covers(@axes.x_of(signal)) }
+
+// Returns the temperature or pressure that gives this signal, or none if it's beyond the ends.
 pub fn Law.value_at(self, signal: F64) -> F64? {
   claim never panics
   claim (result is not none) == @covers(signal)
@@ -54,7 +58,8 @@ pub fn Law.value_for_row(self, signal: F64) -> F64? {
 
   if @value_at(signal) is some(value) { return value }
   :spline(spline) = @shape else return none
-  (x, (low, high)) = (@axes.x_of(signal), spline.ends())
+  Span { low, high, .. } = spline.span()
+  x = @axes.x_of(signal)
   @value_at_x(if x < low { min(low + (low - x), high) } else { max(high - (x - high), low) })
 }
 

@@ -1,5 +1,6 @@
 // A smooth curve through measured points. It's a monotone cubic (Fritsch and Butland's), because an
 // ordinary spline can swing past a measurement and invent readings that the bench never saw.
+import ./bench_ends { Span }
 
 pub data Point { x: F64, y: F64 }
 
@@ -19,32 +20,23 @@ pub fn Spline.through(take points: List<Point>) -> Spline {
   Spline { points, slopes }
 }
 
-pub fn Spline.ends(self) -> (F64, F64) { (@points[0].x, @points[@points.size - 1].x) }
-
-// Whether x is between the first point and the last. Nothing was measured beyond those.
-pub fn Spline.covers(self, x: F64) -> Bool {
-  spec low = @points[0].x
-  spec high = @points[@points.size - 1].x
-  claim if -1e50 <= low <= x <= high <= 1e50 { result }
-  claim if result and low.abs() <= 1e50 { x >= low - 2e-12 * max(low.abs(), 1.0) }
-  claim if result and high.abs() <= 1e50 { x <= high + 2e-12 * max(high.abs(), 1.0) }
+// A spline runs from its first point to its last.
+pub fn Spline.span(self) -> Span {
+  claim identical(result.low, @points[0].x) and identical(result.high, @points[@points.size - 1].x)
 
   last = @points.size - 1
-  (start, end) = (@points[0].x, @points[last].x)
-  start - slack_at(start, @points[1].x) <= x <= end + slack_at(end, @points[last - 1].x)
-}
-
-// What floating point may lose, when x is meant to be exactly on an end. It's a small part of the
-// end's interval, and of the end itself, since a far-off neighbor can make that interval huge.
-pub fn slack_at(end: F64, neighbor: F64) -> F64 {
-  (width, size) = ((end - neighbor).abs(), max(end.abs(), 1.0))
-  1e-12 * if width < size { width } else { size }
+  Span {
+    low: @points[0].x,
+    low_neighbor: @points[1].x,
+    high: @points[last].x,
+    high_neighbor: @points[last - 1].x,
+  }
 }
 
 pub fn Spline.at(self, x: F64) -> F64? {
-  claim (result is not none) == @covers(x)
+  claim (result is not none) == @span().covers(x)
 
-  if not @covers(x) { return none }
+  if not @span().covers(x) { return none }
   after = @points.partition_point(point => point.x < x).clamp(1, @points.size - 1)
   (left, right) = (@points[after - 1], @points[after])
   width = right.x - left.x
