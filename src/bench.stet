@@ -1,8 +1,8 @@
 // A sensor's bench measurements, and the smooth law that they give from its signal to a value.
 import csv
 import ./fitting { Fit, Polynomial }
-import ./gaps { BenchValue }
 import ./law { Axes, Law }
+import ./millionths { BenchValue }
 import ./scatter { Scatter }
 import ./spline { Point, Spline }
 
@@ -106,8 +106,8 @@ fn axes_for(signal: Signal, unit: Str) -> Axes {
 // codes that meters log for an overload begin, such as 1E+9 and 9.9e37.
 type Measured = F64 where it.abs() < 1e9
 
-fn to_millionths(value: Measured) -> BenchValue {
-  BenchValue((value * 1e6).round().to_int() else panic("a measurement is under 1e9"))
+fn bench_value(value: Measured) -> BenchValue {
+  BenchValue(millionths.nearest(value) else panic("a measurement is under 1e9"))
 }
 
 // One row of the file. x is its signal, on the law's axis.
@@ -131,7 +131,7 @@ pub fn parse(text: Str, fit: Fit? = none) -> Bench {
   }
 
   if measurements.all(each => each.value == measurements[0].value) { fail Problem.too_few_values }
-  values = measurements.map(each => to_millionths(each.value))
+  values = measurements.map(each => bench_value(each.value))
   measurements.sort_by(each => each.x)
   check_heading(unit, signal, measurements)
   law = law_of(measurements, axes, fit)

@@ -2,11 +2,12 @@
 import json { Json }
 import ./bench { Bench, Label }
 import ./circuit { Circuit, Positive }
-import ./curve { Amount, Bits, Converter, Curve, Decimals }
+import ./curve { Bits, Converter, Curve }
 import ./fitting { Fit }
 import ./gaps { Gap }
 import ./logger { Count }
 import ./measure { Calibration }
+import ./millionths { Amount, Decimals }
 import ./scatter { Scatter }
 import ./sharing { Accuracy, Demand, Share }
 import ./working_range { Range }
@@ -93,7 +94,7 @@ pub type Plan { pub readonly logger: Logger, pub readonly channels: List<Planned
   claim sharing.total_entries(@channels.map(each => each.share)) <= @logger.table_entries
   claim every each in @channels {
     sharing.has_target_for(each.share, each.channel.accuracy, each.scatter.difference)
-      and each.share.calibration.curve.step == curve.step_of(each.channel.decimals)
+      and each.share.calibration.curve.step == millionths.step_of(each.channel.decimals)
   }
   claim every each in @channels { has_its_own_curve(each, @logger) }
 
@@ -258,7 +259,7 @@ fn Channel.demand(self, sensor: Bench, logger: Logger) -> Demand {
   claim if succeeds {
     result.accuracy == @accuracy
       and result.scatter == sensor.scatter.difference
-      and result.curve.step == curve.step_of(@decimals)
+      and result.curve.step == millionths.step_of(@decimals)
   }
 
   converter = Converter { bits: logger.adc_bits, reference_volts: logger.reference_volts }

@@ -151,7 +151,7 @@ test "a channel that's ok reads every row in its range to within its accuracy" (
   text = rows.map(((bar, count)) => "{bar},0.{count.zero_pad(3)}\n").join("")
   var car = parse(one_channel.json())
   car.channels[0].fit = fit
-  car.channels[0].accuracy = Accuracy(curve.Amount.units(2_000 * (1 + Int(leeway))))
+  car.channels[0].accuracy = Accuracy(Amount.units(2_000 * (1 + Int(leeway))))
   plan = car.plan([bench.parse("bar,volts\n{text}", fit)])
   if not plan.misses().is_empty() { return }
 

@@ -3,30 +3,7 @@ import ./bench { Bench }
 import ./bench_ends
 import ./circuit { Circuit, Positive }
 import ./logger { Count, Value, max_value }
-
-// An amount in a channel's unit. Errors are worked out in its millionths, so that they're exact.
-pub type Amount = Decimal(6)
-
-const one = 1_000_000
-const max_millionths = max_value * one
-
-pub type Millionths = Int where -max_millionths <= it <= max_millionths
-
-// The places that the logger keeps. Two of an Amount's are left over, to show errors within a step.
-pub type Decimals = Int where 0 <= it <= 4
-
-// The millionths in one step of a logger's value.
-pub type Step = Int where 1 <= it <= one
-
-pub table step_of(decimals: Decimals) -> Step {
-  0 => 1_000_000
-  1 => 100_000
-  2 => 10_000
-  3 => 1_000
-  4 => 100
-}
-
-claim every decimals: Decimals { step_of(decimals) * 10.power(decimals) == 1_000_000 }
+import ./millionths { Decimals, Step, TrueValue, step_of }
 
 pub type Bits = Int where 2 <= it <= 16
 
@@ -41,7 +18,7 @@ fn Converter.volts_at(self, count: Int) -> F64 { F64(count) * @reference_volts /
 // run of it that a channel's working range needs.
 pub data Curve {
   first: Count,
-  truths: List<Millionths>,
+  truths: List<TrueValue>,
   step: Step,
   // The range was cut where the bench's reaches the converter's lowest or highest count.
   is_clipped_below: Bool = false,
@@ -56,7 +33,7 @@ pub fn Curve.is_clipped(self) -> Bool { @is_clipped_below or @is_clipped_above }
 pub fn Curve.rises(self) -> Bool { @truths[0] <= @truths[@truths.size - 1] }
 
 // The true values at the curve's two ends, lowest first.
-pub fn Curve.extent(self) -> (Millionths, Millionths) {
+pub fn Curve.extent(self) -> (TrueValue, TrueValue) {
   (first, last) = (@truths[0], @truths[@truths.size - 1])
   (min(first, last), max(first, last))
 }
@@ -117,7 +94,7 @@ pub fn combine(sensor: Bench, wiring: Circuit, converter: Converter, decimals: D
   if wiring.input() != sensor.signal.quantity { fail Problem.wrong_circuit }
 
   (top, step) = (Int(converter.top_count()), step_of(decimals))
-  var first = 1, truths = List<Millionths>()
+  var first = 1, truths = List<TrueValue>()
   for count in 1..top {
     invariant 1 <= first and first + truths.size <= count
     invariant every c: Count {
@@ -133,7 +110,7 @@ pub fn combine(sensor: Bench, wiring: Circuit, converter: Converter, decimals: D
     value = value_at(sensor, wiring, converter, count) else continue
     if truths.is_empty() { first = count }
     if count != first + truths.size { panic("a circuit goes one way, so the range has no gaps") }
-    truths.push(to_millionths(value, step) else fail Problem.value_too_large)
+    truths.push(true_value(value, step) else fail Problem.value_too_large)
   }
 
   if truths.size < 2 { fail Problem.too_few_counts }
@@ -206,8 +183,8 @@ pub spec fn millionths_at(
   (value * 1e6).round().to_int()
 }
 
-spec fn fits(millionths: Int?, step: Step) -> Bool {
-  millionths is some(amount) and amount.abs() <= max_value * step
+spec fn fits(rounded: Int?, step: Step) -> Bool {
+  rounded is some(amount) and amount.abs() <= max_value * step
 }
 
 // A count that has no value is tried again a hair to each side, for the reason in bench_ends.stet.
@@ -224,6 +201,6 @@ fn value_for(sensor: Bench, wiring: Circuit, volts: F64) -> F64? {
 }
 
 // Returns none if the logger couldn't hold the value.
-fn to_millionths(value: F64, step: Step) -> Millionths? {
-  Millionths(try (value * F64(one)).round().to_int(-max_value * step, max_value * step))
+fn true_value(value: F64, step: Step) -> TrueValue? {
+  TrueValue(try millionths.nearest(value, -max_value * step, max_value * step))
 }

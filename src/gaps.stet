@@ -1,7 +1,5 @@
 // Finds where a bench's values are so far apart that nobody can know the curve between them.
-
-// A measured value, in millionths of its unit. It may be far beyond what a logger can hold.
-pub type BenchValue = Int where it.abs() <= 1_000_000_000_000_000
+import ./millionths { BenchValue }
 
 pub data Gap { low: BenchValue, high: BenchValue }
 

@@ -2,9 +2,10 @@
 // search that proposed the table.
 import ./curve { Curve }
 import ./logger { Count, Table, Value }
+import ./millionths { Difference }
 
-// The largest error in millionths, and the first count that has it.
-pub data Worst { error: Size, count: Count }
+// The largest error, and the first count that has it.
+pub data Worst { error: Difference, count: Count }
 
 // A table that gives a reading at just the counts in its curve's range, with its worst error.
 pub type Calibration {
@@ -47,6 +48,14 @@ fn worst_error(table: Table, curve: Curve) -> Worst {
 
   var worst = Worst { error: 0, count: curve.first }
   for offset, truth in curve.truths {
+    // The worst so far is at a count that has that error, and no earlier count has more.
+    invariant curve.first <= worst.count <= curve.last()
+    invariant offset == 0 or error_at(table, curve, worst.count) == worst.error
+    invariant if offset == 0 { worst == Worst { error: 0, count: curve.first } }
+    invariant every each: Count {
+      if curve.first <= each < curve.first + offset { error_at(table, curve, each) <= worst.error }
+    }
+
     count = Count(Int(curve.first) + offset)
     shown = table.reading(count) else panic("the table spans the curve")
     error = (shown * curve.step - truth).abs()

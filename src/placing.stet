@@ -6,8 +6,9 @@
 // the logger's rounding exactly, but it keeps only a few paths, so it may miss a shorter table.
 part proofs/placing
 
-import ./curve { Curve, Millionths, Step }
+import ./curve { Curve }
 import ./logger { Count, Entry, Table, Value, max_product, max_value }
+import ./millionths { Step, Tolerance, TrueValue }
 
 // The readings that are close enough at one count.
 data Band { low: Int, high: Int }
@@ -21,8 +22,8 @@ data Knot { at: Int, value: Int, from: Int }
 // where the curve changes the way that it bends.
 const strips = 8
 
-// Looks for a table of at most max_entries that's never off by more than `tolerance` millionths.
-pub fn place(curve: Curve, tolerance: Size, max_entries: Int) -> Table? {
+// Looks for a table of at most max_entries that's never off by more than `tolerance`.
+pub fn place(curve: Curve, tolerance: Tolerance, max_entries: Int) -> Table? {
   // With room for an entry at every count, the search never overlooks a tolerance that can be met.
   claim if curve.goes_one_way()
       and curve.can_be_shown_within(tolerance)
@@ -43,7 +44,7 @@ pub fn place(curve: Curve, tolerance: Size, max_entries: Int) -> Table? {
   Table.of(entries) else panic("the search only draws lines that the logger can, and all one way")
 }
 
-fn band_around(truth: Int, tolerance: Size, step: Int) -> Band {
+fn band_around(truth: Int, tolerance: Tolerance, step: Int) -> Band {
   Band {
     low: max((truth - tolerance).ceil_div(step), -max_value),
     high: min((truth + tolerance).floor_div(step), max_value),

@@ -3,7 +3,7 @@ import ./samples { Shape, curve_of }
 
 const plenty = 100_000
 
-fn placed(curve: Curve, tolerance: Size) -> Table {
+fn placed(curve: Curve, tolerance: Tolerance) -> Table {
   table = place(curve, tolerance, plenty) else panic("the tolerance is at least half a step")
   expect Calibration(curve, table).worst.error <= tolerance
   table
@@ -44,9 +44,9 @@ test "any curve that goes one way gets a table within any tolerance of half a st
   slack: u8,
 ) {
   sign = if falls { -1 } else { 1 }
-  var truths: List<Millionths> = [Millionths(start), Millionths(start)]
+  var truths: List<TrueValue> = [TrueValue(start), TrueValue(start)]
   for rise in rises {
-    truths.push(Millionths(truths[truths.size - 1] + sign * rise))
+    truths.push(TrueValue(truths[truths.size - 1] + sign * rise))
   }
 
   table = placed(Curve { first: 7, truths, step: 100 }, 50 + Int(slack))
@@ -79,7 +79,7 @@ fn fewest_entries(curve: Curve, tolerance: Int) -> Int {
   fewest[fewest.size - 1].map(((_, entries)) => entries).min() else panic("some value is close")
 }
 
-fn is_close(truths: [Millionths], start: Int, end: Int, tolerance: Int) -> Bool {
+fn is_close(truths: [TrueValue], start: Int, end: Int, tolerance: Int) -> Bool {
   for along, truth in truths {
     shown = start + (end - start) * along / (truths.size - 1)
     if (shown * 100_000 - truth).abs() > tolerance { return false }

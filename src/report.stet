@@ -3,8 +3,8 @@ import csv
 import decimal
 import unicode
 import ./car { Plan, PlannedChannel }
-import ./curve { Amount }
 import ./gaps { Gap }
+import ./millionths { Amount }
 
 pub fn tables(plan: Plan) -> Text {
   var out = csv.Writer.for_programs(',', line_ending: :lf)
@@ -132,8 +132,8 @@ fn range_text(planned: PlannedChannel) -> Text {
   "{value_text(lowest, planned)} to {value_text(highest, planned)}"
 }
 
-fn value_text(millionths: Int, planned: PlannedChannel) -> Text {
-  steps = millionths.mul_div(1, planned.share.calibration.curve.step, :half_even)
+fn value_text(value: Int, planned: PlannedChannel) -> Text {
+  steps = value.mul_div(1, planned.share.calibration.curve.step, :half_even)
     else panic("a quotient is no larger than the value")
   decimal.text(steps, planned.channel.decimals)
 }

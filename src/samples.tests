@@ -1,10 +1,11 @@
 // Curves that several modules' tests use.
-import ./curve { Curve, Millionths }
+import ./curve { Curve }
+import ./millionths { TrueValue }
 
 // Samples f from 0 to 1, for a channel with one decimal.
 pub fn curve_of(counts: Int, f: fn(F64) -> F64) -> Curve {
   truths = List.filled_by(counts, i => {
-    Millionths((f(F64(i) / F64(counts - 1)) * 1e6).round().to_int() else panic("f is finite"))
+    TrueValue((f(F64(i) / F64(counts - 1)) * 1e6).round().to_int() else panic("f is finite"))
   })
 
   Curve { first: 1, truths, step: 100_000 }

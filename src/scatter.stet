@@ -1,9 +1,7 @@
 // Measures how far a bench's rows are from the law that was drawn from them.
 import ./bench { Measurement }
 import ./law { Law }
-
-// In millionths of the sensor's unit. It may be far beyond what a logger can hold.
-pub type Difference = Int where it >= 0
+import ./millionths { Difference }
 
 // The largest difference, and the earliest line that has it. A scatter of zero has no line.
 pub data Scatter { difference: Difference, line: Int? }
@@ -19,7 +17,7 @@ pub fn measure(rows: [Measurement], law: Law) -> Scatter {
   var scatter = Scatter { difference: 0, line: none }
   for row in rows {
     on_curve = law.value_for_row(row.signal) else panic("the law was drawn from these rows")
-    difference = ((row.value - on_curve).abs() * 1e6).round().to_int(low: 0)
+    difference = millionths.nearest((row.value - on_curve).abs(), low: 0)
       else fail TooFar { line: row.line }
     is_earlier = scatter.line is some(line) and row.line < line
     if difference > scatter.difference or (difference == scatter.difference and is_earlier) {

@@ -1,9 +1,9 @@
 // Shares a logger's entries among a car's channels.
-import ./curve { Amount, Curve }
+import ./curve { Curve }
 import ./logger { Entry, Table }
 import ./measure { Calibration }
+import ./millionths { Amount, Difference, Tolerance }
 import ./placing
-import ./scatter { Difference }
 
 // The most that a channel's worst error and its scatter may add up to.
 pub type Accuracy = Amount where it > 0, "must be more than 0"
@@ -167,7 +167,7 @@ fn least_share(demand: Demand) -> Share {
 
   // Capping the tolerance can't put it out of reach, since the fallback reaches its own error.
   proof measure.error_is_within_reach(fallback, fallback.worst.error)
-  if Size.of(min(allowance, fallback.worst.error)) is some(tolerance)
+  if Tolerance.of(min(allowance, fallback.worst.error)) is some(tolerance)
       and attempt(demand.curve, tolerance, max_entries: demand.curve.truths.size) is some(found) {
     return Share { target: Difference(allowance), needs: found.table.size(), calibration: found }
   }
@@ -233,7 +233,7 @@ fn spend_the_rest(edit shares: List<Share>, least: [Share], budget: Int) {
     at = neediest(shares, asks, unused) else return
     (error, room) = (shares[at].calibration.worst.error, shares[at].entries() + unused)
     asks[at] = Ask { divisor: asks[at].divisor_with(room), room }
-    tolerance = Size(error - error.ceil_div(asks[at].divisor))
+    tolerance = Tolerance(error - error.ceil_div(asks[at].divisor))
     match attempt(shares[at].calibration.curve, tolerance, room) {
       some(better) => shares[at].calibration = better
       none => asks[at].divisor *= 2
@@ -279,7 +279,7 @@ fn neediest(shares: [Share], asks: [Ask], unused: Int) -> Int? {
 }
 
 // Asks the search for a table, and measures it rather than trusting it.
-fn attempt(curve: Curve, tolerance: Size, max_entries: Int) -> Calibration? {
+fn attempt(curve: Curve, tolerance: Tolerance, max_entries: Int) -> Calibration? {
   claim if result is some(found) {
     found.curve == curve and found.worst.error <= tolerance and found.table.size() <= max_entries
   }

@@ -1,6 +1,7 @@
 import ./bench
 import ./circuit { Shunt }
-import ./curve { Converter, Millionths }
+import ./curve { Converter }
+import ./millionths { TrueValue }
 import ./samples { Shape, curve_of }
 
 fn demand(shape: Shape, accuracy: Accuracy) -> Demand {
@@ -57,7 +58,7 @@ test "a channel with only two entries still gets close to the best line" {
 test "a channel is improved until it couldn't lose a 500th of its error" {
   share = share_out([demand(each(Shape.all), 0.1)], each(2, 3, 5))[0]
   (curve, error) = (share.calibration.curve, share.calibration.worst.error)
-  expect placing.place(curve, Size(error - error.ceil_div(500)), share.entries()) is none
+  expect placing.place(curve, Tolerance(error - error.ceil_div(500)), share.entries()) is none
 }
 
 test "an error that equals the accuracy meets it" {
@@ -149,9 +150,9 @@ test "adding scatter to an accuracy that can be met changes no share" (
 
 // A curve from its rise at each count, whose steps are 100 millionths.
 fn curve_rising_by(rises: [u8], sign: Int) -> Curve {
-  var truths: List<Millionths> = [0, Millionths(sign * 7)]
+  var truths: List<TrueValue> = [0, TrueValue(sign * 7)]
   for rise in rises {
-    truths.push(Millionths(truths[truths.size - 1] + sign * rise))
+    truths.push(TrueValue(truths[truths.size - 1] + sign * rise))
   }
 
   Curve { first: 1, truths, step: 100 }
@@ -228,7 +229,7 @@ test "entries are only left unused if they would help no channel, even one that'
     room = share.entries() + budget - entries_used(shares)
     if share.misses() and share.needs is some(needs) { expect needs > room }
     if error > 0 {
-      expect placing.place(curve, Size(error - error.ceil_div(1024)), room) is none
+      expect placing.place(curve, Tolerance(error - error.ceil_div(1024)), room) is none
     }
   }
 }

@@ -1,8 +1,8 @@
 // Narrows a channel's curve to the values that its car will see.
 import json { RawJson }
-import ./curve { Amount, Curve }
-import ./gaps { BenchValue }
+import ./curve { Curve }
 import ./logger { Count }
+import ./millionths { Amount, BenchValue }
 
 // In the sensor's unit.
 pub data Range { low: Amount, high: Amount } where low < high

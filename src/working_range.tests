@@ -1,8 +1,8 @@
-import ./curve { Millionths }
+import ./millionths { TrueValue }
 
 // The values are whole units, from count 1 on.
 fn curve_with(values: [Int]) -> Curve {
-  Curve { first: 1, truths: values.map(value => Millionths(value * 1_000_000)), step: 1_000_000 }
+  Curve { first: 1, truths: values.map(value => TrueValue(value * 1_000_000)), step: 1_000_000 }
 }
 
 // The bench goes just as far as the curve does.

@@ -19,7 +19,7 @@ spec fn all_have_reached(knots: [Knot?], bands: [Band], least_at: Int) -> Bool {
   }
 }
 
-proof fn bands_can_be_crossed(bands: [Band], curve: Curve, sign: Int, tolerance: Size) {
+proof fn bands_can_be_crossed(bands: [Band], curve: Curve, sign: Int, tolerance: Tolerance) {
   require sign == if curve.truths[0] <= curve.truths[curve.truths.size - 1] { 1 } else { -1 }
   require bands.size == curve.truths.size
   require every i, band in bands {
@@ -40,7 +40,7 @@ proof fn bands_can_be_crossed(bands: [Band], curve: Curve, sign: Int, tolerance:
   }
 }
 
-proof fn band_has_room(truth: Millionths, sign: Int, tolerance: Size, step: Step) {
+proof fn band_has_room(truth: TrueValue, sign: Int, tolerance: Tolerance, step: Step) {
   require sign == 1 or sign == -1
 
   spec band = band_around(sign * truth, tolerance, step)
@@ -51,12 +51,12 @@ proof fn band_has_room(truth: Millionths, sign: Int, tolerance: Size, step: Step
   }
 }
 
-proof fn is_in_band(value: Value, truth: Millionths, tolerance: Size, step: Step) {
+proof fn is_in_band(value: Value, truth: TrueValue, tolerance: Tolerance, step: Step) {
   spec band = band_around(truth, tolerance, step)
   claim if (value * step - truth).abs() <= tolerance { band.low <= value <= band.high }
 }
 
-proof fn tops_are_in_order(lower: Millionths, upper: Millionths, tolerance: Size, step: Step) {
+proof fn tops_are_in_order(lower: TrueValue, upper: TrueValue, tolerance: Tolerance, step: Step) {
   require lower <= upper
   claim band_around(lower, tolerance, step).high <= band_around(upper, tolerance, step).high
 }
