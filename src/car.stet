@@ -90,7 +90,12 @@ spec fn PlannedChannel.gives_reading(self, count: Count) -> Bool {
   @share.calibration.table.reading(count) is not none
 }
 
-pub type Plan { pub readonly logger: Logger, pub readonly channels: List<PlannedChannel> }
+pub type Plan {
+  pub readonly logger: Logger,
+  pub readonly channels: List<PlannedChannel>,
+  pub readonly entries_used: Int,
+}
+  claim @entries_used == sharing.total_entries(@channels.map(each => each.share))
   claim sharing.total_entries(@channels.map(each => each.share)) <= @logger.table_entries
   claim every each in @channels {
     sharing.has_target_for(each.share, each.channel.accuracy, each.scatter.difference)
@@ -252,7 +257,7 @@ pub fn Car.plan(self, sensors: [Bench]) -> Plan {
 
   shares = sharing.share_out(demands, @logger.table_entries)
   channels = List.filled_by(shares.size, i => PlannedChannel(@channels[i], sensors[i], shares[i]))
-  Plan { logger: @logger, channels }
+  Plan { logger: @logger, channels, entries_used: sharing.entries_used(shares) }
 }
 
 fn Channel.demand(self, sensor: Bench, logger: Logger) -> Demand {
@@ -286,8 +291,6 @@ fn Channel.part_used(self, take whole: Curve, sensor: Bench) -> Curve {
 
   working_range.narrow(whole, range) else fail Problem.range_too_narrow(@name)
 }
-
-pub fn Plan.entries_used(self) -> Int { @channels.sum(each => each.share.entries()) }
 
 // The channels that miss their accuracy.
 pub fn Plan.misses(self) -> List<PlannedChannel> {

@@ -31,7 +31,7 @@ test "a plan has each channel in order, and names the one that misses" {
   plan = plan_of(sample)
   expect plan.channels.map(each => "{each.channel.name} {each.unit}") == ["oil bar", "fuel bar"]
   expect plan.misses().map(each => "{each.channel.name}") == ["fuel"]
-  expect plan.entries_used() <= 6
+  expect plan.entries_used <= 6
 }
 
 test "a field that's wrong is named" {

@@ -45,7 +45,7 @@ pub fn error_sheet(car_name: Str, plan: Plan) -> Text {
 pub fn summary(car_name: Str, plan: Plan) -> Text {
   misses = plan.misses()
   var text = "{car_name}: {plan.channels.size - misses.size} of {plan.channels.size} channels "
-  text += "within accuracy, {plan.entries_used()} of {plan.logger.table_entries} entries used\n"
+  text += "within accuracy, {plan.entries_used} of {plan.logger.table_entries} entries used\n"
   for each in misses { text += "  MISS {miss_text(each)}\n" }
   for each in plan.channels {
     if each.wide_gap is some(gap) { text += "  GAP {gap_text(gap, each)}\n" }

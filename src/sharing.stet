@@ -1,4 +1,5 @@
-// Shares a logger's entries among a car's channels.
+// Shares a logger's entries among a car's channels. Each starts with the least table that meets its
+// accuracy, the largest of those are cut back until the rest fit, and what's left is then spent.
 import ./curve { Curve }
 import ./logger { Entry, Table }
 import ./measure { Calibration }
@@ -23,7 +24,12 @@ pub data Share {
 pub fn Share.entries(self) -> Size { @calibration.table.size() }
 pub fn Share.misses(self) -> Bool { @needs is none or @calibration.worst.error > @target }
 
-fn entries_used(shares: [Share]) -> Int { shares.sum(share => share.entries()) }
+// The entries that a miss lacks to meet its needs. It's none if it's ok, or no table would cure it.
+fn Share.lacks(self) -> Int? {
+  if @misses() and @needs is some(needs) { needs - @entries() } else { none }
+}
+
+pub fn entries_used(shares: [Share]) -> Int { shares.sum(share => share.entries()) }
 
 // The same for claims, where it can't overflow.
 pub spec fn total_entries(shares: [Share]) -> Int {
@@ -139,6 +145,12 @@ spec fn same_channels(after: [Share], before: [Share]) -> Bool {
   }
 }
 
+spec fn none_is_worse(after: [Share], before: [Share]) -> Bool {
+  after.size == before.size and every i in 0..after.size {
+    after[i].calibration.worst.error <= before[i].calibration.worst.error
+  }
+}
+
 // This is the only step of sharing that sees the accuracies that were asked for.
 fn least_shares(demands: [Demand]) -> List<Share> {
   proved require every demand in demands { demand.curve.goes_one_way() }
@@ -165,9 +177,13 @@ fn least_share(demand: Demand) -> Share {
   allowance = demand.allowance()
   fallback = blank(demand.curve)
 
-  // Capping the tolerance can't put it out of reach, since the fallback reaches its own error.
+  // An accuracy may be so large that the search would overflow, so it's never allowed more error
+  // than the fallback has. That can't put an accuracy out of reach, since the fallback reaches it.
+  capped = min(allowance, fallback.worst.error)
   proof measure.error_is_within_reach(fallback, fallback.worst.error)
-  if Tolerance.of(min(allowance, fallback.worst.error)) is some(tolerance)
+
+  // There's no tolerance if the scatter alone is more than the accuracy.
+  if Tolerance.of(capped) is some(tolerance)
       and attempt(demand.curve, tolerance, max_entries: demand.curve.truths.size) is some(found) {
     return Share { target: Difference(allowance), needs: found.table.size(), calibration: found }
   }
@@ -191,22 +207,9 @@ fn cut_back(edit shares: List<Share>, budget: Int) {
   }
 }
 
-// A channel is first asked to lose a 16th of its error. Each time that it can't, it's asked for
-// half as much, until a 1,024th is too much.
-const first_divisor = 16
-const last_divisor = 1024
-
-// What to ask of a channel next, and the most entries that it could take when it was last asked.
-data Ask { divisor: Int, room: Int }
-
-// A closer table can also be a smaller one. That gives the other channels more room than they were
-// last asked with, so they start afresh.
-fn Ask.divisor_with(self, room: Int) -> Int {
-  if room > @room { first_divisor } else { @divisor }
-}
-
-// Keeps improving whichever channel is worst for its target, until none can be improved with the
-// entries that are left. But a channel that was cut back gets its least table as soon as that fits.
+// Spends the unused entries on misses that they would cure, and otherwise on whichever channel is
+// worst for its target, until they would help none. A closer table can also be a smaller one, so
+// misses get another chance after each.
 fn spend_the_rest(edit shares: List<Share>, least: [Share], budget: Int) {
   require entries_used(shares) <= budget
   proved require same_channels(shares, least)
@@ -214,68 +217,96 @@ fn spend_the_rest(edit shares: List<Share>, least: [Share], budget: Int) {
   proved require all_met_that_can_be(least)
   claim total_entries(shares) <= budget
   claim same_channels(shares, old shares)
-  claim every i, share in shares {
-    share.calibration.worst.error <= (old shares)[i].calibration.worst.error
-  }
-
+  claim none_is_worse(shares, old shares)
   claim no_miss_has_room(shares, budget)
 
-  var asks = List.filled(shares.size, Ask { divisor: first_divisor, room: 0 })
+  var asks = List.filled(shares.size, Ask { error_divisor: first_divisor, room: 0 })
   loop {
     invariant total_entries(shares) <= budget and same_channels(shares, least)
 
-    unused = budget - entries_used(shares)
-    if easiest_to_cure(shares, unused) is some(cured) {
-      shares[cured].calibration = least[cured].calibration
-      continue
-    }
-
-    at = neediest(shares, asks, unused) else return
-    (error, room) = (shares[at].calibration.worst.error, shares[at].entries() + unused)
-    asks[at] = Ask { divisor: asks[at].divisor_with(room), room }
-    tolerance = Tolerance(error - error.ceil_div(asks[at].divisor))
-    match attempt(shares[at].calibration.curve, tolerance, room) {
+    cure_misses(edit shares, least, budget)
+    (at, ask) = neediest(shares, asks, budget - entries_used(shares)) else return
+    asks[at] = ask
+    match improved(shares[at].calibration, ask) {
       some(better) => shares[at].calibration = better
-      none => asks[at].divisor *= 2
+      none => asks[at].error_divisor *= 2
     }
   }
 }
 
-// Of the misses whose needs the unused entries would meet, returns the first that lacks the fewest.
+// Gives channels that were cut back their least tables again, for as long as one fits.
+fn cure_misses(edit shares: List<Share>, least: [Share], budget: Int) {
+  proved require total_entries(shares) <= budget and same_channels(shares, least)
+  proved require every share in least { share.entries() == (share.needs else 2) }
+  proved require all_met_that_can_be(least)
+  claim total_entries(shares) <= budget and same_channels(shares, least)
+  claim none_is_worse(shares, old shares)
+  claim no_miss_has_room(shares, budget)
+
+  while easiest_to_cure(shares, budget - entries_used(shares)) is some(at) {
+    shares[at].calibration = least[at].calibration
+  }
+}
+
+// Of the misses whose needs the unused entries would meet, returns the one that lacks the fewest.
+// Between equals, it's the one that's listed earlier.
 fn easiest_to_cure(shares: [Share], unused: Int) -> Int? {
   claim match result {
     some(at) => 0 <= at < shares.size and can_be_cured(shares[at], unused)
     none => every share in shares { not can_be_cured(share, unused) }
   }
 
-  var found: Int? = none, most = unused
+  var found: Int? = none, fewest = 0
   for at, share in shares {
-    invariant most <= unused and match found {
+    invariant match found {
       some(i) => 0 <= i < shares.size and can_be_cured(shares[i], unused)
-      none => most == unused and every i in 0..at { not can_be_cured(shares[i], unused) }
+      none => every i in 0..at { not can_be_cured(shares[i], unused) }
     }
 
-    if share.misses() and share.needs is some(needs) and needs - share.entries() <= most {
-      (found, most) = (at, needs - share.entries() - 1)
-    }
+    lacks = share.lacks() else continue
+    if lacks <= unused and (found is none or lacks < fewest) { (found, fewest) = (at, lacks) }
   }
 
   found
 }
 
-// Of the channels that may still improve, returns the one with the most error for its target.
-fn neediest(shares: [Share], asks: [Ask], unused: Int) -> Int? {
-  var found: Int? = none, highest = 0.0
+// Asks a channel to lose its error divided by `error_divisor`, in at most `room` entries.
+data Ask { error_divisor: Int, room: Int }
+
+// A channel is first asked to lose a 16th of its error. Each time that it can't, it's asked for
+// half as much, until a 1,024th is too much.
+const first_divisor = 16
+const last_divisor = 1024
+
+// A channel that has more room than it was last asked with starts afresh.
+fn Ask.with_room(self, room: Int) -> Ask {
+  Ask { error_divisor: if room > @room { first_divisor } else { @error_divisor }, room }
+}
+
+// Of the channels that may still improve, returns the one with the most error for its target, and
+// what to ask of it. Between equals, it's the one that's listed earlier.
+fn neediest(shares: [Share], asks: [Ask], unused: Int) -> (Int, Ask)? {
+  claim if result is some((at, ask)) {
+    0 <= at < shares.size and ask.room == shares[at].entries() + unused
+  }
+
+  var found: (Int, Ask)? = none, highest = 0.0
   for at, share in shares {
-    if share.calibration.worst.error == 0 { continue }
+    ask = asks[at].with_room(share.entries() + unused)
+    if share.calibration.worst.error == 0 or ask.error_divisor > last_divisor { continue }
 
     // Where the scatter leaves a target of zero, this is infinite, and the channel comes first.
     ratio = F64(share.calibration.worst.error) / F64(share.target)
-    divisor = asks[at].divisor_with(share.entries() + unused)
-    if divisor <= last_divisor and ratio > highest { (found, highest) = (at, ratio) }
+    if ratio > highest { (found, highest) = ((at, ask), ratio) }
   }
 
   found
+}
+
+// Returns a closer table that does what's asked, if the search finds one.
+fn improved(current: Calibration, ask: Ask) -> Calibration? {
+  error = current.worst.error
+  attempt(current.curve, Tolerance(error - error.ceil_div(ask.error_divisor)), ask.room)
 }
 
 // Asks the search for a table, and measures it rather than trusting it.
