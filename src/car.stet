@@ -7,7 +7,7 @@ import ./fitting { Fit }
 import ./gaps { Gap }
 import ./logger { Count }
 import ./measure { Calibration }
-import ./millionths { Amount, Decimals }
+import ./millionths { Decimals }
 import ./scatter { Scatter }
 import ./sharing { Accuracy, Demand, Share }
 import ./working_range { Range }
@@ -33,9 +33,8 @@ pub type Problem =
   | no_channels
   | repeated_name(Label)
   | too_few_entries(least: Int)
-  | in_channel(name: Label, problem: curve.Problem)
-  | range_not_reached(name: Label, lowest: Amount, highest: Amount)
-  | range_too_narrow(name: Label)
+  | bad_curve(name: Label, problem: curve.Problem)
+  | bad_range(name: Label, problem: working_range.Problem)
 
 pub fn Problem.message(self) -> Text {
   match self {
@@ -43,12 +42,8 @@ pub fn Problem.message(self) -> Text {
     :repeated_name(name) => "two channels are named {name}"
     :too_few_entries(least) =>
       "table_entries must be at least {least}, which is two for each channel"
-    :in_channel(name, problem) => "channel {name}: {problem.message}"
-    :range_not_reached(name, lowest, highest) =>
-      "channel {name}: its range goes beyond what its bench and its logger cover, which is "
-        + "{lowest.text().without_trailing_zeros()} to {highest.text().without_trailing_zeros()}"
-    :range_too_narrow(name) =>
-      "channel {name}: its range leaves fewer than two of the counts that its bench covers"
+    :bad_curve(name, problem) => "channel {name}: {problem.message}"
+    :bad_range(name, problem) => "channel {name}: {problem.message()}"
   }
 }
 
@@ -268,28 +263,18 @@ fn Channel.demand(self, sensor: Bench, logger: Logger) -> Demand {
   }
 
   converter = Converter { bits: logger.adc_bits, reference_volts: logger.reference_volts }
-  combined = curve.combine(sensor, @circuit, converter, @decimals) catch problem {
-    fail Problem.in_channel(@name, problem)
+  whole = curve.combine(sensor, @circuit, converter, @decimals) catch problem {
+    fail Problem.bad_curve(@name, problem)
   }
 
-  Demand {
-    curve: @part_used(combined, sensor),
-    accuracy: @accuracy,
-    scatter: sensor.scatter.difference,
-  }
-}
-
-// The whole curve is made first, so a range can't change it, or hide what would have it refused.
-fn Channel.part_used(self, take whole: Curve, sensor: Bench) -> Curve {
-  proved require whole.goes_one_way()
-
-  range = @range else return whole
-  if not working_range.is_allowed(range, whole, sensor.values) {
-    (lowest, highest) = whole.extent()
-    fail Problem.range_not_reached(@name, Amount.units(lowest), Amount.units(highest))
+  used = match @range {
+    some(range) => working_range.part_used(whole, range, sensor.values) catch problem {
+      fail Problem.bad_range(@name, problem)
+    }
+    none => whole
   }
 
-  working_range.narrow(whole, range) else fail Problem.range_too_narrow(@name)
+  Demand { curve: used, accuracy: @accuracy, scatter: sensor.scatter.difference }
 }
 
 // The channels that miss their accuracy.

@@ -1,4 +1,5 @@
 import ./car_files { CarFile, ChannelFile }
+import ./millionths { Amount }
 
 const oil = ChannelFile { name: "oil", decimals: 1, accuracy: 0.2 }
 const fuel = ChannelFile { name: "fuel", decimals: 2, accuracy: 0.001 }
@@ -70,7 +71,10 @@ test "a range can't be beyond what the bench and the logger cover" {
   within = each("[0.019531, 9.980469]", "[0.01953, 5]", "[5, 9.98047]", "[0, 10]")
   expect plan_of(with_range(within)) succeeds
   beyond = each("[-0.000001, 5]", "[5, 10.000001]", "[20, 30]")
-  expect plan_of(with_range(beyond)) fails Problem.range_not_reached("oil", 0.019531, 9.980469)
+  expect plan_of(with_range(beyond)) fails Problem.bad_range(
+    "oil",
+    :not_reached(0.019531, 9.980469),
+  )
 }
 
 test "with a fit, an end may be as far out as the rows' values, or the counts', but no farther" {
@@ -83,7 +87,7 @@ test "with a fit, an end may be as far out as the rows' values, or the counts', 
     table = car.plan([sensor, sensor]).channels[0].share.calibration.table
     expect (table.fault_below(), table.fault_above()) == (64, 192)
   } else {
-    expect car.plan([sensor, sensor]) fails Problem.range_not_reached("oil", 1, 11)
+    expect car.plan([sensor, sensor]) fails Problem.bad_range("oil", :not_reached(1, 11))
   }
 }
 
@@ -96,7 +100,7 @@ test "a channel that's refused without a range is refused with one" {
   var car = parse(each(sample, with_range("[1.2, 1.5]")).json())
   car.channels[0].fit = fit
   sensors = [bench.parse("bar,{rows}", fit), bench.parse("bar,volts\n0,1\n9,2")]
-  expect car.plan(sensors) fails Problem.in_channel("oil", found) and found == problem
+  expect car.plan(sensors) fails Problem.bad_curve("oil", found) and found == problem
 }
 
 test "a misspelled field is refused, even where the right one has a default" {
@@ -122,7 +126,7 @@ test "a car that can't be planned is refused" {
   expect plan_of(CarFile { ..sample, table_entries: 3 }) fails Problem.too_few_entries(4)
   expect plan_of(CarFile { ..sample, table_entries: 4 }) succeeds
   too_fine = CarFile { ..sample, channels: [oil, ChannelFile { ..fuel, decimals: 4 }] }
-  expect plan_of(too_fine) fails Problem.in_channel("fuel", :value_too_large)
+  expect plan_of(too_fine) fails Problem.bad_curve("fuel", :value_too_large)
 }
 
 // A count is a millivolt.

@@ -20,6 +20,31 @@ pub Range is StandIn {
   }
 }
 
+// `lowest` and `highest` are the values that the curve's counts do reach.
+pub type Problem = not_reached(lowest: Amount, highest: Amount) | too_narrow
+
+pub fn Problem.message(self) -> Text {
+  match self {
+    :not_reached(lowest, highest) =>
+      "its range goes beyond what its bench and its logger cover, which is "
+        + "{lowest.text().without_trailing_zeros()} to {highest.text().without_trailing_zeros()}"
+    :too_narrow => "its range leaves fewer than two of the counts that its bench covers"
+  }
+}
+
+// Returns the part of the curve that the range needs. The whole curve is made first, so a range
+// can't change it, or hide what would have it refused.
+pub fn part_used(whole: Curve, range: Range, measured: [BenchValue]) -> Curve {
+  proved require whole.goes_one_way()
+
+  if not is_allowed(range, whole, measured) {
+    (lowest, highest) = whole.extent()
+    fail Problem.not_reached(Amount.units(lowest), Amount.units(highest))
+  }
+
+  narrow(whole, range) else fail Problem.too_narrow
+}
+
 // Each end has to be reached by some count, or else be within the bench's values, on a side where
 // the converter cut nothing from the bench.
 pub fn is_allowed(range: Range, whole: Curve, measured: [BenchValue]) -> Bool {
@@ -41,7 +66,7 @@ fn is_within(end: Int, measured: [BenchValue]) -> Bool {
 
 // Returns the shortest run of counts that reaches both ends of the range, or the curve's own end
 // where no count does. It's none if that's only one count.
-pub fn narrow(whole: Curve, range: Range) -> Curve? {
+fn narrow(whole: Curve, range: Range) -> Curve? {
   proved require whole.goes_one_way()
   claim (result is none) == leaves_one_count(whole, range)
   claim if result is some(run) { is_run_for(run, whole, range) and run.goes_one_way() }
