@@ -1,17 +1,17 @@
 import ./car_files { CarFile, ChannelFile }
-import ./millionths { Amount }
 
-const oil = ChannelFile { name: "oil", decimals: 1, accuracy: 0.2 }
-const fuel = ChannelFile { name: "fuel", decimals: 2, accuracy: 0.001 }
+// planning.tests uses these too.
+pub const oil = ChannelFile { name: "oil", decimals: 1, accuracy: 0.2 }
+pub const fuel = ChannelFile { name: "fuel", decimals: 2, accuracy: 0.001 }
 
-const sample = CarFile {
+pub const sample = CarFile {
   adc_bits: 8,
   reference_volts: 5.0,
   table_entries: 6,
   channels: [oil, fuel],
 }
 
-fn with_range(range: Str) -> CarFile {
+pub fn with_range(range: Str) -> CarFile {
   CarFile { ..sample, channels: [ChannelFile { ..oil, range }, fuel] }
 }
 
@@ -21,18 +21,6 @@ fn with_field(path: Str, written: Str) -> Text {
   steps = path.split_in(ascii_set("[].")).filter(step => not step.is_empty())
   expect tree.put_at(steps, json.decode<json.Tree>(written))
   tree.json()
-}
-
-fn plan_of(file: CarFile) -> Plan {
-  sensor = bench.parse("bar,volts\n0,0.5\n10,4.5")
-  parse(file.json()).plan([sensor, sensor])
-}
-
-test "a plan has each channel in order, and names the one that misses" {
-  plan = plan_of(sample)
-  expect plan.channels.map(each => "{each.channel.name} {each.unit}") == ["oil bar", "fuel bar"]
-  expect plan.misses().map(each => "{each.channel.name}") == ["fuel"]
-  expect plan.entries_used <= 6
 }
 
 test "a field that's wrong is named" {
@@ -66,43 +54,6 @@ test "a range must be two numbers of at most six places, with the first below th
   expect parse(with_range(bad).json()) fails json.Error { path: "channels[0].range", .. }
 }
 
-test "a range can't be beyond what the bench and the logger cover" {
-  // The bench is from 0 to 10 bar, and its outermost counts fall a little inside that.
-  within = each("[0.019531, 9.980469]", "[0.01953, 5]", "[5, 9.98047]", "[0, 10]")
-  expect plan_of(with_range(within)) succeeds
-  beyond = each("[-0.000001, 5]", "[5, 10.000001]", "[20, 30]")
-  expect plan_of(with_range(beyond)) fails Problem.bad_range(
-    "oil",
-    :not_reached(0.019531, 9.980469),
-  )
-}
-
-test "with a fit, an end may be as far out as the rows' values, or the counts', but no farther" {
-  // The line runs from 1 bar to 11, though the rows' values run from 0 to 10.
-  sensor = bench.parse("bar,volts\n0,1.25\n8,2.5\n10,3.75", :line)
-  (range, is_taken) = each(("[0, 11]", true), ("[-0.000001, 5]", false), ("[5, 11.000001]", false))
-  var car = parse(with_range(range).json())
-  for edit channel in car.channels { channel.fit = :line }
-  if is_taken {
-    table = car.plan([sensor, sensor]).channels[0].share.calibration.table
-    expect (table.fault_below(), table.fault_above()) == (64, 192)
-  } else {
-    expect car.plan([sensor, sensor]) fails Problem.bad_range("oil", :not_reached(1, 11))
-  }
-}
-
-test "a channel that's refused without a range is refused with one" {
-  (rows, fit, problem) = each<(Text, Fit?, curve.Problem)>(
-    ("volts\n0,1\n1,2\n2,3\n4000,4", none, :value_too_large),
-    ("volts\n1,1\n0,2\n1,3\n4,4", :quadratic, :fit_turns_back),
-    ("ohms\n0,1\n9,2", none, :wrong_circuit),
-  )
-  var car = parse(each(sample, with_range("[1.2, 1.5]")).json())
-  car.channels[0].fit = fit
-  sensors = [bench.parse("bar,{rows}", fit), bench.parse("bar,volts\n0,1\n9,2")]
-  expect car.plan(sensors) fails Problem.bad_curve("oil", found) and found == problem
-}
-
 test "a misspelled field is refused, even where the right one has a default" {
   right = `{"type": "amplifier", "gain": 1, "offset_volts": 0.1}`
   misspelled = `{"type": "amplifier", "gain": 1, "offset": 0.1}`
@@ -120,89 +71,4 @@ test "a car needs a channel, and two channels need different names" {
   expect parse(CarFile { ..sample, channels: [] }.json()) fails Problem.no_channels
   twins = CarFile { ..sample, channels: [oil, ChannelFile { ..fuel, name: "oil" }] }
   expect parse(twins.json()) fails Problem.repeated_name("oil")
-}
-
-test "a car that can't be planned is refused" {
-  expect plan_of(CarFile { ..sample, table_entries: 3 }) fails Problem.too_few_entries(4)
-  expect plan_of(CarFile { ..sample, table_entries: 4 }) succeeds
-  too_fine = CarFile { ..sample, channels: [oil, ChannelFile { ..fuel, decimals: 4 }] }
-  expect plan_of(too_fine) fails Problem.bad_curve("fuel", :value_too_large)
-}
-
-// A count is a millivolt.
-const one_channel = CarFile {
-  adc_bits: 10,
-  reference_volts: 1.024,
-  table_entries: 6,
-  channels: [ChannelFile { name: "oil", decimals: 2, accuracy: 1.0 }],
-}
-
-// Each is a whole number of bar, and how far its signal strays.
-type Strays = List<(u8, i8)> where it.size <= 12
-
-test "a channel that's ok reads every row in its range to within its accuracy" (
-  strays: Strays,
-  fit: Fit?,
-  leeway: u8,
-) {
-  rows = ([(u8(0), i8(0)), (u8(2), i8(0)), (u8(5), i8(0)), (u8(8), i8(0))][..] + strays).map(
-    each => {
-      bar = Int(each.0) % 9
-      (bar, 100 + 60 * bar + 5 * bar * bar + Int(each.1) / 16)
-    }
-  )
-
-  text = rows.map(((bar, count)) => "{bar},0.{count.zero_pad(3)}\n").join("")
-  var car = parse(one_channel.json())
-  car.channels[0].fit = fit
-  car.channels[0].accuracy = Accuracy(Amount.units(2_000 * (1 + Int(leeway))))
-  plan = car.plan([bench.parse("bar,volts\n{text}", fit)])
-  if not plan.misses().is_empty() { return }
-
-  for (bar, count) in rows {
-    shown = plan.channels[0].share.calibration.table.reading(Count(count)) else {
-      expect fit is none and (bar == 0 or bar == 8)
-      continue
-    }
-
-    expect (shown * 10_000 - bar * 1_000_000).abs() <= car.channels[0].accuracy.units
-  }
-}
-
-test "a range gives the counts that it needs, so long as the bench and the logger cover it" (
-  ends: (u8, u8),
-  wish: (u8, u8),
-  falls: Bool,
-  has_fit: Bool,
-) {
-  // The bench is in quarters of a count, and may pass either end of a converter with counts 0 to 7.
-  // Each quarter is a bar.
-  start = Int(ends.0) % 16 - 4
-  end = start + 12 + Int(ends.1) % 16
-  (sign, fit) = (if falls { -1 } else { 1 }, if has_fit { Fit.line } else { none })
-  rows = [start, end][..].map(quarters => "{sign * quarters},{F64(quarters) / 4.0}\n")
-  sensor = bench.parse("bar,volts\n{rows.join("")}", fit)
-
-  var car = parse(one_channel.json())
-  car.logger = Logger { adc_bits: 3, reference_volts: 8.0, table_entries: 6 }
-  car.channels[0].fit = fit
-  whole = car.plan([sensor]).channels[0].share.calibration.curve
-
-  from = start - 1 + Int(wish.0) % (end - start + 2)
-  to = from + 1 + Int(wish.1) % (end + 1 - from)
-  (low, high) = (min(sign * from, sign * to), max(sign * from, sign * to))
-  car.channels[0].range = Range {
-    low: Amount.units(low * 1_000_000),
-    high: Amount.units(high * 1_000_000),
-  }
-
-  is_cut = (start <= 0 and from < 4) or (end >= 28 and to > 24)
-  first = max(from.floor_div(4), Int(whole.first))
-  last = min(to.ceil_div(4), Int(whole.last()))
-  if from < start or to > end or is_cut or last <= first {
-    expect car.plan([sensor]) fails _
-  } else {
-    table = car.plan([sensor]).channels[0].share.calibration.table
-    expect (Int(table.fault_below()), Int(table.fault_above())) == (first, last)
-  }
 }

@@ -2,9 +2,9 @@
 import csv
 import decimal
 import unicode
-import ./car { Plan, PlannedChannel }
 import ./gaps { Gap }
 import ./millionths { Amount }
+import ./planning { Plan, PlannedChannel }
 
 pub fn tables(plan: Plan) -> Text {
   var out = csv.Writer.for_programs(',', line_ending: :lf)

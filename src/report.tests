@@ -1,5 +1,6 @@
 import random
 import ./bench
+import ./car
 import ./car_files { CarFile, ChannelFile }
 import ./fitting { Fit }
 
@@ -16,7 +17,7 @@ const blue = CarFile {
 }
 
 fn sample_plan() -> Plan {
-  car.parse(blue.json()).plan([
+  Plan(car.parse(blue.json()), [
     bench.parse("bar,volts\n-1.5,0\n1.5,3"),
     bench.parse("degC,volts\n20,4\n4,5\n0,6"),
     bench.parse("bar,volts\n0,2\n1,5"),
@@ -65,7 +66,7 @@ test "the error sheet names each miss with its cause, and each range that was cu
 
 test "every range that was cut has a note, with its ends rounded to the channel's decimals" {
   sensor = bench.parse("bar,volts\n-2.66,0\n13.34,16")
-  sheet = error_sheet("blue", car.parse(blue.json()).plan([sensor, sensor, sensor]))
+  sheet = error_sheet("blue", Plan(car.parse(blue.json()), [sensor, sensor, sensor]))
   cut = "was measured to an end of the logger's input or beyond, so its range is cut to"
   expect sheet.lines().last_items(3) == [
     "Note: oil, main {cut} -1.7 to 11.3 bar.",
@@ -79,13 +80,13 @@ test "a channel with a range has no note, since none of its range was cut" {
   var file = blue
   file.channels[1].range = each("[3, 9]", "[1, 14]")
   described = car.parse(file.json())
-  sheet = error_sheet("blue", described.plan([sensor, sensor, sensor]))
+  sheet = error_sheet("blue", Plan(described, [sensor, sensor, sensor]))
   expect sheet.contains("Note: fuel ") and not sheet.contains("Note: air ")
 }
 
 test "a gap's ends are rounded as ranges are, and may be beyond what the logger holds" {
   sensor = bench.parse("bar,volts\n-1.25,1\n-0.25,2\n900000.75,900003")
-  text = summary("blue", car.parse(blue.json()).plan([sensor, sensor, sensor]))
+  text = summary("blue", Plan(car.parse(blue.json()), [sensor, sensor, sensor]))
   expect text.lines().last_items(3) == [
     "  GAP oil, main: nothing measured from -0.2 to 900000.8 bar",
     "  GAP air: nothing measured from 0 to 900001 bar",
@@ -96,7 +97,7 @@ test "a gap's ends are rounded as ranges are, and may be beyond what the logger 
 test "a miss with scatter names its line, and says whether any table could help" {
   // The curve is 2 bar a volt from 0.25, and the repeats are 0.1 bar from it.
   sensor = bench.parse("bar,volts\n0.25,1\n4.25,2.95\n4.25,3.05\n8.25,5")
-  text = summary("blue", car.parse(blue.json()).plan([sensor, sensor, sensor]))
+  text = summary("blue", Plan(car.parse(blue.json()), [sensor, sensor, sensor]))
   scatter = "bar, plus scatter of 0.100000 at line 3"
   expect text.lines() == [
     "blue: 1 of 3 channels within accuracy, 6 of 6 entries used",
@@ -124,7 +125,7 @@ test "the order of a bench's rows changes no table, threshold or scatter" (
   [before, after] = List.filled_by(2, _ => {
     rng.shuffle(edit rows)
     sensor = bench.parse("bar,volts\n{rows.join("\n")}", fit)
-    described.plan([sensor, sensor, sensor])
+    Plan(described, [sensor, sensor, sensor])
   }) else panic("there are two plans")
 
   expect tables(after) == tables(before) and faults(after) == faults(before)

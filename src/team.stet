@@ -3,7 +3,8 @@ import csv
 import io
 import json
 import ./bench { Bench, Label }
-import ./car { Channel, Plan }
+import ./car { Channel }
+import ./planning { Plan }
 
 pub data PlannedCar { name: Label, plan: Plan }
 
@@ -60,13 +61,14 @@ fn plan_car(team: Path, file: Str) -> Plan {
 
   {
     described = car.parse(io.read_text("{team}/cars/{file}"))
-    described.plan(described.channels.map(channel => read_sensor(team, channel)))
+    Plan(described, described.channels.map(channel => read_sensor(team, channel)))
   } catch e {
     reason = match e {
       BadInput(in_sensor) => fail in_sensor
       io.Error(unread) => "{unread.reason}"
       json.Error(malformed) => "{malformed}"
       car.Problem(problem) => problem.message()
+      planning.Problem(problem) => problem.message()
     }
 
     fail BadInput { file: "cars/{file}", reason }
