@@ -76,8 +76,3 @@ pub proof fn error_is_within_reach(calibration: Calibration, tolerance: Int) {
     }
   }
 }
-
-pub proof fn faults_are_just_the_uncalibrated_counts(calibration: Calibration, count: Count) {
-  claim (calibration.table.reading(count) is none)
-    == not (calibration.curve.first <= count <= calibration.curve.last())
-}

@@ -7,7 +7,7 @@ spec fn PlannedChannel.gives_reading(self, count: Count) -> Bool {
 
 // A plan's tables only give a reading at counts that their sensors were measured over, and without
 // a range, they give one at all of those.
-pub proof fn faults_are_just_what_the_bench_left_out(plan: Plan, count: Count) {
+pub proof fn readings_stay_within_the_bench(plan: Plan, count: Count) {
   claim every each in plan.channels {
     if each.channel.range is none or each.gives_reading(count) {
       each.gives_reading(count)
