@@ -1,6 +1,7 @@
 // A sensor's bench measurements, and the smooth law that they give from its signal to a value.
 import csv
 import ./fitting { Fit, Polynomial }
+import ./label { Label }
 import ./law { Axes, Law }
 import ./millionths { BenchValue }
 import ./scatter { Scatter }
@@ -14,13 +15,6 @@ pub table Signal | quantity: Quantity {
   ntc_ohms       | :resistance
   volts          | :voltage
   milliamps      | :current
-}
-
-// A name or a unit, which has to fit on one line of a report.
-pub type Label = Text where is_label(it), "must be one line of text"
-
-fn is_label(text: Str) -> Bool {
-  not text.is_blank() and not text.chars.any(char => char.is_unsafe_to_print())
 }
 
 pub type Bench {

@@ -1,9 +1,9 @@
 // Reads a car's file, which describes its logger and its channels.
 import json { Json }
-import ./bench { Label }
 import ./circuit { Circuit, Positive }
 import ./curve { Bits }
 import ./fitting { Fit }
+import ./label { Label }
 import ./millionths { Decimals }
 import ./sharing { Accuracy }
 import ./working_range { Range }

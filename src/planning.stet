@@ -1,10 +1,11 @@
 // Plans a car's tables, from its description and its sensors' benches.
 part proofs/planning
 
-import ./bench { Bench, Label }
+import ./bench { Bench }
 import ./car { Car, Channel, Logger }
 import ./curve { Converter, Curve }
 import ./gaps { Gap }
+import ./label { Label }
 import ./logger { Count }
 import ./measure { Calibration }
 import ./millionths

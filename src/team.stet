@@ -2,8 +2,9 @@
 import csv
 import io
 import json
-import ./bench { Bench, Label }
+import ./bench { Bench }
 import ./car { Channel }
+import ./label { Label }
 import ./planning { Plan }
 
 pub data PlannedCar { name: Label, plan: Plan }
