@@ -1,9 +1,10 @@
-// A sensor's bench measurements, and the smooth law that they give from its signal to a value.
+// A sensor's bench, and the smooth law that they give from its signal to a value.
 import csv
 import ./fitting { Fit, Polynomial }
 import ./label { Label }
 import ./law { Axes, Law }
 import ./millionths { BenchValue }
+import ./row { Measured, Row }
 import ./scatter { Scatter }
 import ./spline { Point, Spline }
 
@@ -24,14 +25,14 @@ pub type Bench {
   pub readonly fit: Fit?,
   pub readonly law: Law,
   pub readonly scatter: Scatter,
-  pub readonly rows: ProofOnly<List<Measurement>>,
+  pub readonly rows: ProofOnly<List<Row>>,
 }
   claim scatter.is_scatter(@scatter, @rows, @law)
   claim if @fit is none { @law.shape is :spline(_) } else { is_fitted_across(@law, @rows) }
   claim not is_thermistor_headed_ohms(@unit, @signal, @rows)
 
 // Every row at the highest temperature has fewer ohms than every row at the lowest.
-spec fn is_thermistor_headed_ohms(unit: Str, signal: Signal, rows: [Measurement]) -> Bool {
+spec fn is_thermistor_headed_ohms(unit: Str, signal: Signal, rows: [Row]) -> Bool {
   signal is :ohms and (unit == "degC" or unit == "degF" or unit == "K") and every hot in rows {
     every cold in rows {
       if every row in rows { cold.value <= row.value <= hot.value } { hot.signal < cold.signal }
@@ -40,7 +41,7 @@ spec fn is_thermistor_headed_ohms(unit: Str, signal: Signal, rows: [Measurement]
 }
 
 // A fit runs from the lowest signal in any row to the highest.
-spec fn is_fitted_across(law: Law, rows: [Measurement]) -> Bool {
+spec fn is_fitted_across(law: Law, rows: [Row]) -> Bool {
   law.shape is :polynomial(polynomial)
     and (every row in rows { law.covers(row.signal) })
     and (any row in rows { law.axes.x_of(row.signal) == polynomial.low })
@@ -96,16 +97,9 @@ fn axes_for(signal: Signal, unit: Str) -> Axes {
   :thermistor(absolute_zero(unit) else fail Problem.bad_thermistor_unit)
 }
 
-// Much past this size, floating point can't keep a curve right to a millionth. It's also where the
-// codes that meters log for an overload begin, such as 1E+9 and 9.9e37.
-type Measured = F64 where it.abs() < 1e9
-
 fn bench_value(value: Measured) -> BenchValue {
-  BenchValue(millionths.nearest(value) else panic("a measurement is under 1e9"))
+  BenchValue(millionths.nearest(value) else panic("a row's value is under 1e9"))
 }
-
-// One row of the file. x is its signal, on the law's axis.
-pub data Measurement { line: Int, value: Measured, signal: Measured, x: Measured }
 
 pub fn parse(text: Str, fit: Fit? = none) -> Bench {
   claim if succeeds { result.fit == fit }
@@ -117,23 +111,23 @@ pub fn parse(text: Str, fit: Fit? = none) -> Bench {
   signal = Signal.from_name(second.trim()) else fail Problem.bad_header
   axes = axes_for(signal, unit)
 
-  var measurements = List<Measurement>()
+  var rows = List<Row>()
   while reader.next() {
-    invariant every each in measurements { identical(F64(each.x), axes.x_of(each.signal)) }
+    invariant every row in rows { identical(F64(row.x), axes.x_of(row.signal)) }
 
-    measurements.push(parse_row(reader.row, reader.line, signal, axes))
+    rows.push(parse_row(reader.row, reader.line, signal, axes))
   }
 
-  if measurements.all(each => each.value == measurements[0].value) { fail Problem.too_few_values }
-  values = measurements.map(each => bench_value(each.value))
-  measurements.sort_by(each => each.x)
-  check_heading(unit, signal, measurements)
-  law = law_of(measurements, axes, fit)
-  found = scatter.measure(measurements, law) catch e { fail Problem.far_from_curve(e.line) }
-  Bench { unit, signal, values, fit, law, scatter: found, rows: proof_only(measurements) }
+  if rows.all(row => row.value == rows[0].value) { fail Problem.too_few_values }
+  values = rows.map(row => bench_value(row.value))
+  rows.sort_by(row => row.x)
+  check_heading(unit, signal, rows)
+  law = law_of(rows, axes, fit)
+  found = scatter.measure(rows, law) catch e { fail Problem.far_from_curve(e.line) }
+  Bench { unit, signal, values, fit, law, scatter: found, rows: proof_only(rows) }
 }
 
-fn parse_row(cells: [Text], line: Int, signal: Signal, axes: Axes) -> Measurement {
+fn parse_row(cells: [Text], line: Int, signal: Signal, axes: Axes) -> Row {
   [first, second] = cells else fail Problem.bad_row(line)
   value = parse_number(first, line)
   measured = parse_number(second, line)
@@ -143,7 +137,7 @@ fn parse_row(cells: [Text], line: Int, signal: Signal, axes: Axes) -> Measuremen
     fail Problem.impossible_row(line)
   }
 
-  Measurement { line, value, signal: measured, x: Measured(axes.x_of(measured)) }
+  Row { line, value, signal: measured, x: Measured(axes.x_of(measured)) }
 }
 
 fn parse_number(cell: Str, line: Int) -> Measured {
@@ -153,8 +147,7 @@ fn parse_number(cell: Str, line: Int) -> Measured {
 }
 
 // On plain axes a thermistor's curve meets every row, so nothing shows how far off it is between.
-// between.
-fn check_heading(unit: Str, signal: Signal, rows: [Measurement]) {
+fn check_heading(unit: Str, signal: Signal, rows: [Row]) {
   claim fails == is_thermistor_headed_ohms(unit, signal, rows)
 
   if signal is not :ohms or absolute_zero(unit) is none { return }
@@ -165,8 +158,8 @@ fn check_heading(unit: Str, signal: Signal, rows: [Measurement]) {
   if hot.signal < cold.signal { fail Problem.thermistor_headed_ohms }
 }
 
-fn law_of(by_x: [Measurement], axes: Axes, fit: Fit?) -> Law {
-  proved require every each in by_x { identical(F64(each.x), axes.x_of(each.signal)) }
+fn law_of(by_x: [Row], axes: Axes, fit: Fit?) -> Law {
+  proved require every row in by_x { identical(F64(row.x), axes.x_of(row.signal)) }
   claim if succeeds {
     if fit is none { result.shape is :spline(_) } else { is_fitted_across(result, by_x) }
   }
@@ -174,7 +167,7 @@ fn law_of(by_x: [Measurement], axes: Axes, fit: Fit?) -> Law {
   chosen = fit else return Law { axes, shape: :spline(Spline.through(points_of(by_x, axes))) }
 
   // A fit takes every row as it is, even where the signal stalls or turns back.
-  points = by_x.map(each => Point { x: each.x, y: axes.y_of(each.value) })
+  points = by_x.map(row => Point { x: row.x, y: axes.y_of(row.value) })
   polynomial = Polynomial.fitted(points, chosen) else fail Problem.too_few_signals(chosen)
   prove every point in points { point.x.is_finite() }
   prove -1e9 <= polynomial.low and polynomial.high <= 1e9
@@ -182,17 +175,17 @@ fn law_of(by_x: [Measurement], axes: Axes, fit: Fit?) -> Law {
 }
 
 // Returns a point for each value that was measured, in order of x. Repeats are averaged.
-fn points_of(by_x: [Measurement], axes: Axes) -> List<Point> {
+fn points_of(by_x: [Row], axes: Axes) -> List<Point> {
   check_order(by_x)
 
   by_x
-    .chunks_by(each => each.value)
+    .chunks_by(row => row.value)
     .map(repeats => { Point { x: mean_x(repeats), y: axes.y_of(repeats[0].value) } })
 }
 
 // A signal has to stand for just one value. This comes before repeats are averaged, so that an
 // average can't hide a slip of the pen.
-fn check_order(by_x: [Measurement]) {
+fn check_order(by_x: [Row]) {
   rises = by_x[0].value < by_x[by_x.size - 1].value
   for i in 1..by_x.size {
     (before, after) = (by_x[i - 1], by_x[i])
@@ -203,8 +196,8 @@ fn check_order(by_x: [Measurement]) {
   }
 }
 
-fn mean_x(by_x: [Measurement]) -> F64 {
-  mean = by_x.sum(each => each.x / F64(by_x.size))
+fn mean_x(by_x: [Row]) -> F64 {
+  mean = by_x.sum(row => row.x / F64(by_x.size))
 
   // Rounding mustn't carry the mean out of its group, and onto the next one's.
   mean.clamp(by_x[0].x, by_x[by_x.size - 1].x)

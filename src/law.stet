@@ -4,7 +4,7 @@ import ./fitting { Polynomial }
 import ./spline { Spline }
 
 // The axes that the law is drawn on. A thermistor is nearly straight as 1/T against ln R, so a
-// few measurements pin it down there, where on plain axes they'd leave it degrees off.
+// few rows pin it down there, where on plain axes they'd leave it degrees off.
 pub type Axes = plain | thermistor(absolute_zero: F64)
 
 pub fn Axes.x_of(self, signal: F64) -> F64 {

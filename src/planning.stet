@@ -27,7 +27,7 @@ pub fn Problem.message(self) -> Text {
   }
 }
 
-// The measurements are only kept for claims, which say how they bear on the rest.
+// The bench is only kept for claims, which say how it bears on the rest.
 pub data PlannedChannel {
   channel: Channel,
   sensor: ProofOnly<Bench>,
@@ -89,7 +89,7 @@ pub type Plan {
     }
   }
 
-// sensors[i] has the measurements for the car's channel i, read with its fit.
+// sensors[i] is the bench for the car's channel i, read with its fit.
 pub fn Plan.new(car: Car, sensors: [Bench]) -> Plan {
   require sensors.size == car.channels.size
   require every i, channel in car.channels { sensors[i].fit == channel.fit }

@@ -1,7 +1,7 @@
 // Measures how far a bench's rows are from the law that was drawn from them.
-import ./bench { Measurement }
 import ./law { Law }
 import ./millionths { Difference }
+import ./row { Row }
 
 // The largest difference, and the earliest line that has it. A scatter of zero has no line.
 pub data Scatter { difference: Difference, line: Int? }
@@ -10,7 +10,7 @@ pub data Scatter { difference: Difference, line: Int? }
 pub data TooFar { line: Int }
 
 // Every row counts, whether or not any converter can reach it.
-pub fn measure(rows: [Measurement], law: Law) -> Scatter {
+pub fn measure(rows: [Row], law: Law) -> Scatter {
   claim if succeeds { is_scatter(result, rows, law) }
   claim fails == any row in rows { difference_at(row, law) is none }
 
@@ -29,14 +29,14 @@ pub fn measure(rows: [Measurement], law: Law) -> Scatter {
 }
 
 // For one law, the scatter doesn't depend on which line each row is on.
-pub proof fn order_is_ignored(law: Law, these: [Measurement], those: [Measurement]) {
+pub proof fn order_is_ignored(law: Law, these: [Row], those: [Row]) {
   require has_all(these, those) and has_all(those, these)
   claim if measure(these, law) returns ours and measure(those, law) returns theirs {
     ours.difference == theirs.difference
   }
 }
 
-spec fn has_all(rows: [Measurement], others: [Measurement]) -> Bool {
+spec fn has_all(rows: [Row], others: [Row]) -> Bool {
   every other in others {
     any row in rows {
       identical(row.value, other.value) and identical(row.signal, other.signal)
@@ -45,7 +45,7 @@ spec fn has_all(rows: [Measurement], others: [Measurement]) -> Bool {
 }
 
 // No row is farther off, and the row that's named is the earliest that's as far.
-pub spec fn is_scatter(scatter: Scatter, rows: [Measurement], law: Law) -> Bool {
+pub spec fn is_scatter(scatter: Scatter, rows: [Row], law: Law) -> Bool {
   (every row in rows {
     difference_at(row, law) is some(difference)
       and difference <= scatter.difference
@@ -60,6 +60,6 @@ pub spec fn is_scatter(scatter: Scatter, rows: [Measurement], law: Law) -> Bool 
 }
 
 // To the nearest millionth.
-spec fn difference_at(row: Measurement, law: Law) -> Int? {
+spec fn difference_at(row: Row, law: Law) -> Int? {
   ((row.value - try law.value_for_row(row.signal)).abs() * 1e6).round().to_int(low: 0)
 }
