@@ -1,12 +1,12 @@
-// A sensor's bench, and the smooth law that they give from its signal to a value.
+// Reads a sensor's bench file, and keeps the law that's drawn from its rows, with their scatter.
 import csv
-import ./fitting { Fit, Polynomial }
+import ./drawing
+import ./fitting { Fit }
 import ./label { Label }
 import ./law { Axes, Law }
 import ./millionths { BenchValue }
 import ./row { Measured, Row }
 import ./scatter { Scatter }
-import ./spline { Point, Spline }
 
 pub type Quantity = resistance | voltage | current
 
@@ -28,7 +28,7 @@ pub type Bench {
   pub readonly rows: ProofOnly<List<Row>>,
 }
   claim scatter.is_scatter(@scatter, @rows, @law)
-  claim if @fit is none { @law.shape is :spline(_) } else { is_fitted_across(@law, @rows) }
+  claim drawing.is_drawn_for(@law, @rows, @fit)
   claim not is_thermistor_headed_ohms(@unit, @signal, @rows)
 
 // Every row at the highest temperature has fewer ohms than every row at the lowest.
@@ -40,14 +40,6 @@ spec fn is_thermistor_headed_ohms(unit: Str, signal: Signal, rows: [Row]) -> Boo
   }
 }
 
-// A fit runs from the lowest signal in any row to the highest.
-spec fn is_fitted_across(law: Law, rows: [Row]) -> Bool {
-  law.shape is :polynomial(polynomial)
-    and (every row in rows { law.covers(row.signal) })
-    and (any row in rows { law.axes.x_of(row.signal) == polynomial.low })
-    and any row in rows { law.axes.x_of(row.signal) == polynomial.high }
-}
-
 pub type Problem =
   | bad_header
   | bad_thermistor_unit
@@ -56,8 +48,7 @@ pub type Problem =
   | impossible_row(line: Int)
   | too_few_values
   | thermistor_headed_ohms
-  | out_of_order(line: Int, other_line: Int)
-  | too_few_signals(Fit)
+  | no_law(drawing.Problem)
   | far_from_curve(line: Int)
 
 // Some problems depend on the fit, so they name the channel that the bench was read for.
@@ -71,12 +62,7 @@ pub fn Problem.message(self, channel: Str) -> Text {
     :too_few_values => "measurements at two or more different values are needed"
     :thermistor_headed_ohms =>
       "its resistance falls as it warms, like a thermistor's, so head it ntc_ohms, not ohms"
-    :out_of_order(line, other_line) =>
-      "lines {line} and {other_line}: the signal must keep rising, or keep falling, with the value"
-        + ". If that's noise, give channel {channel} a \"fit\" of \"line\", \"quadratic\" or \"cubic\""
-    :too_few_signals(fit) =>
-      "channel {channel}: a {fit.name} fit needs {fit.least_points} rows whose signals all differ "
-        + "by more than 5% of their range"
+    :no_law(problem) => problem.message(channel)
     :far_from_curve(line) =>
       "line {line}: channel {channel}'s curve is too far from this row to measure"
   }
@@ -95,10 +81,6 @@ fn absolute_zero(unit: Str) -> F64? {
 fn axes_for(signal: Signal, unit: Str) -> Axes {
   if signal is not :ntc_ohms { return :plain }
   :thermistor(absolute_zero(unit) else fail Problem.bad_thermistor_unit)
-}
-
-fn bench_value(value: Measured) -> BenchValue {
-  BenchValue(millionths.nearest(value) else panic("a row's value is under 1e9"))
 }
 
 pub fn parse(text: Str, fit: Fit? = none) -> Bench {
@@ -122,7 +104,7 @@ pub fn parse(text: Str, fit: Fit? = none) -> Bench {
   values = rows.map(row => bench_value(row.value))
   rows.sort_by(row => row.x)
   check_heading(unit, signal, rows)
-  law = law_of(rows, axes, fit)
+  law = drawing.law_of(rows, axes, fit) catch problem { fail Problem.no_law(problem) }
   found = scatter.measure(rows, law) catch e { fail Problem.far_from_curve(e.line) }
   Bench { unit, signal, values, fit, law, scatter: found, rows: proof_only(rows) }
 }
@@ -146,6 +128,10 @@ fn parse_number(cell: Str, line: Int) -> Measured {
   Measured.of(number) else fail Problem.huge_row(line)
 }
 
+fn bench_value(value: Measured) -> BenchValue {
+  BenchValue(millionths.nearest(value) else panic("a row's value is under 1e9"))
+}
+
 // On plain axes a thermistor's curve meets every row, so nothing shows how far off it is between.
 fn check_heading(unit: Str, signal: Signal, rows: [Row]) {
   claim fails == is_thermistor_headed_ohms(unit, signal, rows)
@@ -156,49 +142,4 @@ fn check_heading(unit: Str, signal: Signal, rows: [Row]) {
   cold = rows.min_by(row => (row.value, row.signal)) else panic("a bench has rows")
   hot = rows.max_by(row => (row.value, row.signal)) else panic("a bench has rows")
   if hot.signal < cold.signal { fail Problem.thermistor_headed_ohms }
-}
-
-fn law_of(by_x: [Row], axes: Axes, fit: Fit?) -> Law {
-  proved require every row in by_x { identical(F64(row.x), axes.x_of(row.signal)) }
-  claim if succeeds {
-    if fit is none { result.shape is :spline(_) } else { is_fitted_across(result, by_x) }
-  }
-
-  chosen = fit else return Law { axes, shape: :spline(Spline.through(points_of(by_x, axes))) }
-
-  // A fit takes every row as it is, even where the signal stalls or turns back.
-  points = by_x.map(row => Point { x: row.x, y: axes.y_of(row.value) })
-  polynomial = Polynomial.fitted(points, chosen) else fail Problem.too_few_signals(chosen)
-  prove every point in points { point.x.is_finite() }
-  prove -1e9 <= polynomial.low and polynomial.high <= 1e9
-  Law { axes, shape: :polynomial(polynomial) }
-}
-
-// Returns a point for each value that was measured, in order of x. Repeats are averaged.
-fn points_of(by_x: [Row], axes: Axes) -> List<Point> {
-  check_order(by_x)
-
-  by_x
-    .chunks_by(row => row.value)
-    .map(repeats => { Point { x: mean_x(repeats), y: axes.y_of(repeats[0].value) } })
-}
-
-// A signal has to stand for just one value. This comes before repeats are averaged, so that an
-// average can't hide a slip of the pen.
-fn check_order(by_x: [Row]) {
-  rises = by_x[0].value < by_x[by_x.size - 1].value
-  for i in 1..by_x.size {
-    (before, after) = (by_x[i - 1], by_x[i])
-    if before.value == after.value { continue }
-    if before.x == after.x or (before.value < after.value) != rises {
-      fail Problem.out_of_order(min(before.line, after.line), max(before.line, after.line))
-    }
-  }
-}
-
-fn mean_x(by_x: [Row]) -> F64 {
-  mean = by_x.sum(row => row.x / F64(by_x.size))
-
-  // Rounding mustn't carry the mean out of its group, and onto the next one's.
-  mean.clamp(by_x[0].x, by_x[by_x.size - 1].x)
 }

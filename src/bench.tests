@@ -1,57 +1,13 @@
-fn Bench.gives(self, signal: F64, value: F64) -> Bool {
-  @law.value_at(signal) is some(found) and (found - value).abs() < 1e-6
+pub fn gives(sensor: Bench, signal: F64, value: F64) -> Bool {
+  sensor.law.value_at(signal) is some(found) and (found - value).abs() < 1e-6
 }
 
 test "rows may come in any order, with spaces, blank lines and CR LF" {
   bench = parse("\u{feff}bar, volts\r\n10, 4.5\r\n\r\n0, 0.5\r\n5, 2.5\r\n")
   expect bench.unit == "bar" and bench.signal == :volts
-  expect bench.gives(0.5, 0.0) and bench.gives(1.5, 2.5) and bench.gives(4.5, 10.0)
+  expect gives(bench, 0.5, 0.0) and gives(bench, 1.5, 2.5) and gives(bench, 4.5, 10.0)
   expect bench.law.value_at(each(0.499, 4.501)) is none
 }
-
-test "repeats of a value are averaged" {
-  bench = parse("bar,ohms\n0,9\n10,180\n0,11\n")
-  expect bench.gives(10.0, 0.0) and bench.gives(95.0, 5.0)
-  expect bench.law.value_at(9.5) is none
-}
-
-test "every repeat counts equally, wherever its row is" {
-  bench = parse("bar,ohms\n0,9\n10,184\n0,12\n10,178\n0,9\n10,178\n")
-  expect bench.gives(10.0, 0.0) and bench.gives(180.0, 10.0)
-  expect bench.law.value_at(each(9.99, 180.01)) is none
-}
-
-test "a sweep back down that just misses the same values leaves a straight sensor straight" {
-  // The sensor gives 2.5 bar a volt, and no row is as much as 0.01 bar off.
-  up = "0,0.5\n2.5,1.5\n5,2.5\n7.5,3.5\n10,4.5\n"
-  down = "7.501,3.504\n5.001,2.504\n2.501,1.504\n"
-  bench = parse("bar,volts\n{up}{down}")
-  volts = 0.5 + F64(each(0..=16)) / 4.0
-  expect bench.law.value_at(volts) is some(bar) and (bar - 2.5 * (volts - 0.5)).abs() < 0.01
-}
-
-test "rounding doesn't carry an average onto the next value's signal" {
-  signal = each(0.1, 0.7, 1.3, 4.9)
-  repeats = "0,{signal}\n".repeat(each(2..16))
-  expect parse("bar,volts\n{repeats}1,{F64.from_bits(signal.bits() + 1)}\n").gives(signal, 0.0)
-}
-
-test "two measurements pin down an ideal thermistor, in any unit" {
-  (unit, scale, zero) = each(("K", 1.0, 0.0), ("degC", 1.0, -273.15), ("degF", 1.8, -459.67))
-  var text = "{unit},ntc_ohms\n"
-  for kelvin in [250.0, 420.0] {
-    text += "{kelvin * scale + zero},{thermistor_ohms(kelvin)}\n"
-  }
-
-  bench = parse(text)
-  for kelvin in [250.0, 300.0, 363.0, 420.0] {
-    expect bench.gives(thermistor_ohms(kelvin), kelvin * scale + zero)
-  }
-
-  expect bench.law.value_at(each(0.0, -1.0)) is none
-}
-
-fn thermistor_ohms(kelvin: F64) -> F64 { 2500.0 * (3500.0 * (1.0 / kelvin - 1.0 / 293.15)).exp() }
 
 test "a bad header is refused" {
   expect parse(
@@ -93,14 +49,6 @@ test "a bench isn't taken for a thermistor if its ends overlap, or it has anothe
   expect parse("{header}\n10,900\n90,100") succeeds
 }
 
-test "a signal that stalls or turns back is refused" {
-  expect parse("bar,volts\n0,1\n1,2\n2,2\n") fails Problem.out_of_order(3, 4)
-  expect parse("bar,volts\n0,1\n1,3\n2,2\n3,4\n") fails Problem.out_of_order(3, 4)
-
-  // The average of these repeats would be in order.
-  expect parse("bar,volts\n0,1\n1,1.1\n1,3.1\n2,3\n3,4\n") fails Problem.out_of_order(4, 5)
-}
-
 // A number from 10 to about 1e42.
 fn far_number(digits: u8, power: u8) -> F64 {
   (1.0 + F64(digits) / 28.4) * (10.0).powi(1 + Int(power) % 41)
@@ -123,13 +71,7 @@ test "however far off its rows are, a bench is either refused or right to a mill
     return
   }
 
-  for volts in [0.1, 1.3, 4.7, 9.9] { expect bench.gives(volts, 0.7 * volts) }
-}
-
-test "with a fit, the signal may stall or turn back, and the range takes in every row" {
-  bench = parse("bar,volts\n0,1.1\n0,0.9\n1,3\n3,3\n2,3\n4,4.9\n4,5.1", :line)
-  expect bench.gives(3.0, 2.0) and bench.gives(5.1, 2.0 + 2.1 * 16.0 / 16.04)
-  expect bench.law.value_at(0.9) is not none and bench.law.value_at(each(0.899, 5.101)) is none
+  for volts in [0.1, 1.3, 4.7, 9.9] { expect gives(bench, volts, 0.7 * volts) }
 }
 
 test "with a fit, a bench's other refusals stay" {
@@ -137,17 +79,5 @@ test "with a fit, a bench's other refusals stay" {
   expect parse("bar,volts\n1,1\n1,2\n1,3\n1,4", fit) fails Problem.too_few_values
   expect parse("bar,volts\n0,1\n1,1e9", fit) fails Problem.huge_row(3)
   expect parse("bar,ohms\n0,-1", fit) fails Problem.impossible_row(2)
-  expect parse("bar,volts\n0,1\n1,1\n2,1\n3,1", fit) fails Problem.too_few_signals(fit)
-}
-
-test "a thermistor's signals are spaced in ln R for a fit" {
-  expect parse("degC,ntc_ohms\n100,100\n50,400\n0,10000", :quadratic) succeeds
-  expect parse("degC,ntc_ohms\n100,100\n5,9000\n0,10000", :quadratic) fails Problem.too_few_signals(
-    _
-  )
-
-  // This is exactly 5%.
-  ohms = each(1..50)
-  text = "K,ntc_ohms\n500,{ohms}\n450,{ohms * 2}\n200,{ohms << 20}"
-  expect parse(text, :quadratic) fails Problem.too_few_signals(_)
+  expect parse("bar,volts\n0,1\n1,1\n2,1\n3,1", fit) fails Problem.no_law(:too_few_signals(fit))
 }

@@ -13,6 +13,21 @@ END
 [ "$(wc -l < tables/car-7.faults.csv)" -eq 6 ]
 [ "$(grep -c ' ok$' tables/car-7.errors.txt)" -eq 5 ]
 
+# README.md shows a little of each file.
+shows() { while IFS= read -r line; do grep -qxF "    $line" "$(dirname "$0")/../README.md"; done; }
+head -n 3 tables/test-mule.tables.csv | shows
+head -n 3 tables/test-mule.faults.csv | shows
+sed -n 3,5p tables/test-mule.errors.txt | shows
+
+# It also shows the miss that fewer entries cause.
+cp -R "$(dirname "$0")/../example" short
+sed 's/"table_entries": 24/"table_entries": 16/' short/cars/test-mule.json > fewer
+mv fewer short/cars/test-mule.json
+status=0
+"$PROGRAM" short short-tables > printed || status=$?
+[ "$status" -eq 1 ]
+tail -n 2 printed | shows
+
 # The summary is what names a miss, so losing it isn't a success.
 if [ -w /dev/full ]; then
   status=0
