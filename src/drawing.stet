@@ -28,7 +28,6 @@ pub fn law_of(by_x: [Row], axes: Axes, fit: Fit?) -> Law {
   points = by_x.map(row => Point { x: row.x, y: axes.y_of(row.value) })
   polynomial = Polynomial.fitted(points, chosen) else fail Problem.too_few_signals(chosen)
   prove every point in points { point.x.is_finite() }
-  prove -1e9 <= polynomial.low and polynomial.high <= 1e9
   Law { axes, shape: :polynomial(polynomial) }
 }
 

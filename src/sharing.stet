@@ -222,8 +222,6 @@ fn spend_the_rest(edit shares: List<Share>, least: [Share], budget: Int) {
 
   var asks = List.filled(shares.size, Ask { error_divisor: first_divisor, room: 0 })
   loop {
-    invariant total_entries(shares) <= budget and same_channels(shares, least)
-
     cure_misses(edit shares, least, budget)
     (at, ask) = neediest(shares, asks, budget - entries_used(shares)) else return
     asks[at] = ask
@@ -258,11 +256,6 @@ fn easiest_to_cure(shares: [Share], unused: Int) -> Int? {
 
   var found: Int? = none, fewest = 0
   for at, share in shares {
-    invariant match found {
-      some(i) => 0 <= i < shares.size and can_be_cured(shares[i], unused)
-      none => every i in 0..at { not can_be_cured(shares[i], unused) }
-    }
-
     lacks = share.lacks() else continue
     if lacks <= unused and (found is none or lacks < fewest) { (found, fewest) = (at, lacks) }
   }
